@@ -1,0 +1,19 @@
+# Notes
+
+## Open questions about the spec
+- **What should padding do with a highest frequency that can't be halved exactly?** Padding an even
+  length shares that value between two bins. A half layout stores only one of them, so it can't
+  keep a value whose half underflows (some below about 2e-38 in F32, or 4e-308 in F64). The spec
+  says that trimming restores the original, so such a call is refused, unless the caller's tolerance
+  covers the loss. Any tolerance above zero does.
+- **Is the tolerance absolute or relative?** It's absolute, and applies to each real and each
+  imaginary part by itself, so it's the most that folding may change any one number by.
+
+## Rules that must always hold
+1. If a conversion only rearranges my numbers, converting back gives me exactly what I had.
+2. The vector code gives me the same numbers as the plain version, at every length, odd or even.
+3. My spectrum is never folded in half unless it's mirrored within my tolerance.
+4. Padding and then trimming gives me my spectrum back, including its highest frequency.
+5. A call that's refused leaves my output buffer as it was.
+6. I'm never told that my routine has a layout that doesn't fit its output, nor given a guess
+   when several fit.

@@ -1,0 +1,3 @@
+# spectrum
+
+Converts frequency spectra among full, centered and half-length layouts.

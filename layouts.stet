@@ -1,0 +1,143 @@
+// Describes the ways to store a spectrum as one list of floats, and finds each number's slot.
+//
+// Bins are numbered as a DFT numbers them, from 0 up to the length. Bin 0 is DC, and bin
+// `length - k` is the negative frequency -k. An even length has a Nyquist bin, `length / 2`, which
+// is both the highest positive frequency and the lowest negative one.
+
+// The number of samples in the signal, which is also the number of bins in its whole spectrum. The
+// limit is the longest whose floats a list can hold.
+pub type Length = Int where 1 <= it <= 1 << 47
+
+// Which bins a layout stores, and in what order.
+pub type Bins =
+  | full      // DC, the positive frequencies, and then the negative ones, as a DFT numbers them.
+  | centered  // From the lowest frequency to the highest, with Nyquist first.
+  | centered_nyquist_last
+  | half  // DC and the positive frequencies, with slots for DC's and Nyquist's imaginary zeros.
+  | half_compact  // The same without those slots.
+  | half_tucked  // Like half_compact, but the last bin's last number takes DC's imaginary slot.
+
+// How a layout arranges the real and imaginary parts.
+pub type Parts =
+  | interleaved     // Each real part is followed by its imaginary part.
+  | split           // All the real parts, and then all the imaginary parts.
+  | split_reversed  // The same, with the imaginary parts backward.
+
+// The sign of the exponent in the transform that made the spectrum. Most use a negative one. For a
+// real signal, the other gives the same numbers with the imaginary parts negated.
+pub type Sign = negative | positive
+
+pub type Part = real | imaginary
+
+pub data Layout { bins: Bins, parts: Parts = :interleaved, sign: Sign = :negative }
+
+// Lists every layout that can be described.
+pub fn Layout.all() -> List<Layout> {
+  var all = List<Layout>()
+  for bins in Bins.all {
+    for parts in Parts.all {
+      for sign in Sign.all { all.push(Layout { bins, parts, sign }) }
+    }
+  }
+
+  all
+}
+
+// Whether the layout leaves out the negative frequencies, and so only suits a real signal.
+pub fn Layout.is_half(self) -> Bool { @bins is :half | :half_compact | :half_tucked }
+
+// The number of floats in a spectrum of this layout.
+pub fn Layout.size(self, length: Length) -> Size {
+  match @bins {
+    :full | :centered | :centered_nyquist_last => 2 * length
+    :half => 2 * (length / 2 + 1)
+    :half_compact | :half_tucked => length
+  }
+}
+
+// Returns the index of one part of a bin, or none if the layout leaves it out.
+pub fn Layout.slot(self, length: Length, bin: Size, part: Part) -> Size? {
+  require bin < length
+
+  claim if result is some(slot) { slot < @size(length) }
+
+  // Only what mirroring implies is left out: a negative frequency, or an imaginary zero.
+  claim (result is none)
+    == (@is_half() and 2 * bin > length
+      or @bins is :half_compact | :half_tucked
+        and part is :imaginary
+        and is_own_mirror(length, bin))
+
+  if @is_half() and bin > length / 2 { return none }
+  if @bins is :half_compact | :half_tucked {
+    if part is :imaginary and is_own_mirror(length, bin) { return none }
+    if @bins is :half_tucked and is_last_number(length, bin, part) {
+      return @imaginary_slot(length, 0)
+    }
+  }
+
+  rank = @rank(length, bin)
+  match part {
+    :real => @real_slot(rank)
+    :imaginary => @imaginary_slot(length, if @bins is :half_compact { rank - 1 } else { rank })
+  }
+}
+
+// Whether a bin is DC or Nyquist, which in a real signal's spectrum have no imaginary part.
+pub fn is_own_mirror(length: Length, bin: Size) -> Bool { bin == 0 or 2 * bin == length }
+
+// Whether this is the number that a tucked layout moves. That's Nyquist's real part, or for an odd
+// length the highest frequency's imaginary part.
+fn is_last_number(length: Length, bin: Size, part: Part) -> Bool {
+  bin == length / 2 and (part is :real) == (length % 2 == 0)
+}
+
+// The number of bins that come before this one in the layout.
+fn Layout.rank(self, length: Length, bin: Size) -> Size {
+  bins_before_dc = match @bins {
+    :centered => length / 2
+    :centered_nyquist_last => (length - 1) / 2
+    :full | :half | :half_compact | :half_tucked => 0
+  }
+
+  shifted = bin + bins_before_dc
+  if shifted < length { shifted } else { shifted - length }
+}
+
+// The slot of the real part that has `rank` others before it.
+fn Layout.real_slot(self, rank: Size) -> Size {
+  if @parts is not :interleaved { return rank }
+  if @bins is :half_compact and rank > 0 { 2 * rank - 1 } else { 2 * rank }
+}
+
+// The slot of the imaginary part that has `rank` others before it.
+fn Layout.imaginary_slot(self, length: Length, rank: Size) -> Size {
+  match @parts {
+    :interleaved => if @bins is :half_compact { 2 * rank + 2 } else { 2 * rank + 1 }
+    :split => @real_slot_count(length) + rank
+    :split_reversed => @size(length) - 1 - rank
+  }
+}
+
+fn Layout.real_slot_count(self, length: Length) -> Size {
+  match @bins {
+    :full | :centered | :centered_nyquist_last => length
+    :half | :half_compact => length / 2 + 1
+    :half_tucked => (length + 1) / 2
+  }
+}
+
+// No number is ever stored on top of another.
+pub proof fn slots_are_distinct(
+  layout: Layout,
+  length: Length,
+  a: Size,
+  a_part: Part,
+  b: Size,
+  b_part: Part,
+) {
+  require a < length, b < length, a != b or a_part != b_part
+
+  claim layout.slot(length, a, a_part) is none
+    or layout.slot(length, a, a_part) != layout.slot(length, b, b_part)
+}

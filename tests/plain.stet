@@ -1,0 +1,53 @@
+// The plain version, which the tests and the benchmark compare the package with. It's written from
+// the descriptions of the layouts, and must call none of the package's code.
+
+import spectrum { Layout, Part }
+
+// Says which number a slot holds.
+pub data Label { bin: Int, part: Part }
+
+// Lists what each slot of a layout holds.
+pub fn labels(layout: Layout, length: Int) -> List<Label> {
+  bins = stored_bins(layout, length)
+  var reals = bins.map(bin => Label { bin, part: :real })
+  var imaginaries = bins.map(bin => Label { bin, part: :imaginary })
+  if layout.bins is :half_compact | :half_tucked {
+    imaginaries.retain(label => label.bin != mirror(length, label.bin))
+  }
+
+  if layout.bins is :half_tucked and length > 1 {
+    last = if length % 2 == 0 { reals.pop() } else { imaginaries.pop() }
+    imaginaries.insert(0, last else panic("there's a bin after DC"))
+  }
+
+  match layout.parts {
+    :split => reals + imaginaries
+    :split_reversed => reals + imaginaries.reversed()
+    :interleaved if layout.bins is :half_compact =>
+      copy reals[..1] + alternate(reals[1..], imaginaries)
+    :interleaved => alternate(reals, imaginaries)
+  }
+}
+
+fn stored_bins(layout: Layout, length: Int) -> List<Int> {
+  (lowest, highest) = match layout.bins {
+    :full => (0, length - 1)
+    :centered => (-(length / 2), (length - 1) / 2)
+    :centered_nyquist_last => (-((length - 1) / 2), length / 2)
+    :half | :half_compact | :half_tucked => (0, length / 2)
+  }
+
+  List.filled_by(highest - lowest + 1, i => (lowest + i).floor_mod(length))
+}
+
+fn alternate(firsts: [Label], seconds: [Label]) -> List<Label> {
+  var both = List<Label>()
+  for i, first in firsts {
+    both.push(first)
+    if seconds.get(i) is some(second) { both.push(second) }
+  }
+
+  both
+}
+
+fn mirror(length: Int, bin: Int) -> Int { (-bin).floor_mod(length) }

@@ -1,4 +1,5 @@
-// The vector loops, which reverse, interleave and negate floats and know nothing about layouts.
+// The vector loops, which reverse, interleave, negate and compare floats and know nothing about
+// layouts.
 //
 // A *line* is a slice of real parts or of imaginary parts, and *pairs* are the two interleaved.
 // Each loop works a row at a time. Its last row overlaps the one before, so that only a slice
@@ -124,6 +125,71 @@ pub simd fn deinterleave<T: Float + Ordered>(
       edit imaginaries,
       row_position(at, size, imaginary_change.reverse),
     )
+  }
+}
+
+// Whether `a` is near `b` backward, or with `negate`, near the negative of that.
+pub simd fn lines_are_mirrored<T: Float + Ordered>(
+  a: [T],
+  b: [T],
+  negate: Bool,
+  tolerance: T,
+) -> Bool {
+  require a.size == b.size
+
+  size = a.size
+  if size < lanes {
+    for i in 0..size {
+      if not is_near(a[i], signed(b[size - 1 - i], negate), tolerance) { return false }
+    }
+
+    return true
+  }
+
+  var misses = [T(0); lanes]
+  for start in 0..size by lanes {
+    at = min(start, size - lanes)
+    mirror = changed(load(b, row_position(at, size, true)), Change { reverse: true, negate })
+    mark_misses(load(a, at), mirror, tolerance, edit misses)
+  }
+
+  misses.all(miss => miss == 0)
+}
+
+// Whether `a` is near the conjugates of `b`'s pairs, taken backward.
+pub simd fn pairs_are_mirrored<T: Float + Ordered>(a: [T], b: [T], tolerance: T) -> Bool {
+  require a.size == b.size, a.size % 2 == 0
+
+  size = a.size
+  if size < lanes {
+    for i in 0..size / 2 {
+      mirror = size - 2 - 2 * i
+      if not is_near(a[2 * i], b[mirror], tolerance) { return false }
+      if not is_near(a[2 * i + 1], -b[mirror + 1], tolerance) { return false }
+    }
+
+    return true
+  }
+
+  var misses = [T(0); lanes]
+  for start in 0..size by lanes {
+    at = min(start, size - lanes)
+    mirror = conjugated(pairs_reversed(load(b, row_position(at, size, true))))
+    mark_misses(load(a, at), mirror, tolerance, edit misses)
+  }
+
+  misses.all(miss => miss == 0)
+}
+
+// A NaN is near nothing. The `==` is for equal infinities, whose difference is a NaN.
+pub inline fn is_near<T: Float + Ordered>(a: T, b: T, tolerance: T) -> Bool {
+  (a == b) | ((a - b).abs() <= tolerance)
+}
+
+// The marks are floats so that their lanes are as wide as the rows'.
+inline fn mark_misses<T: Float + Ordered>(a: Row<T>, b: Row<T>, tolerance: T, edit misses: Row<T>) {
+  for k in 0..lanes {
+    misses[k] = if is_near(a[k], b[k], tolerance) { misses[k] } else { T(1) }
   }
 }
 

@@ -51,3 +51,14 @@ fn alternate(firsts: [Label], seconds: [Label]) -> List<Label> {
 }
 
 fn mirror(length: Int, bin: Int) -> Int { (-bin).floor_mod(length) }
+
+// A whole spectrum in a DFT's order, as a transform with a negative exponent gives it.
+pub data Whole<T> { reals: List<T>, imaginaries: List<T> }
+
+pub fn store<T: Float + Ordered>(whole: Whole<T>, layout: Layout) -> List<T> {
+  labels(layout, whole.reals.size).map(label => match label.part {
+    :real => whole.reals[label.bin]
+    :imaginary if layout.sign is :positive => -whole.imaginaries[label.bin]
+    :imaginary => whole.imaginaries[label.bin]
+  })
+}

@@ -1,6 +1,6 @@
 // Works on many bins at once, by choosing the vector loop that suits their layout.
 
-import ./kernels
+import ./kernels { Change }
 import ./layouts { Layout, Length, Parts }
 
 // Where a layout keeps some neighboring bins. The starts are the lowest slots that each part uses.
@@ -42,6 +42,55 @@ fn Run.reals<T>(self, values: [T]) -> [T] { values[@real_start..@real_start + @c
 
 fn Run.imaginaries<T>(self, values: [T]) -> [T] {
   values[@imaginary_start..@imaginary_start + @count]
+}
+
+// Copies a run's bins to another's. `change` says whether to reverse and to conjugate them.
+pub fn transfer<T: Float + Ordered>(
+  input: [T],
+  from: Run,
+  edit output: [T],
+  to: Run,
+  change: Change,
+) {
+  require from.count == to.count
+
+  is_one_backward = (from.parts is :split_reversed) != (to.parts is :split_reversed)
+  real_change = Change { reverse: change.reverse }
+  imaginary_change = Change { reverse: change.reverse != is_one_backward, negate: change.negate }
+
+  if to.parts is :interleaved {
+    edit pairs = output[to.real_start..to.real_start + 2 * to.count]
+    if from.parts is :interleaved {
+      kernels.copy_pairs(from.pairs(input), edit pairs, change.reverse, change.negate)
+    } else {
+      kernels.interleave(
+        from.reals(input),
+        from.imaginaries(input),
+        edit pairs,
+        real_change,
+        imaginary_change,
+      )
+    }
+
+    return
+  }
+
+  output.edit_split(to.imaginary_start, (edit before, edit after) => {
+    edit reals = before[to.real_start..to.real_start + to.count]
+    edit imaginaries = after[..to.count]
+    if from.parts is :interleaved {
+      kernels.deinterleave(
+        from.pairs(input),
+        edit reals,
+        edit imaginaries,
+        real_change,
+        imaginary_change,
+      )
+    } else {
+      kernels.copy_line(from.reals(input), edit reals, real_change)
+      kernels.copy_line(from.imaginaries(input), edit imaginaries, imaginary_change)
+    }
+  })
 }
 
 // Whether each bin of one run is within the tolerance of the conjugate of its mirror in the other.

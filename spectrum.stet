@@ -2,6 +2,7 @@
 
 pub module
 
+import ./converting
 import ./layouts
 import ./mirroring
 
@@ -14,6 +15,7 @@ pub type Length = layouts.Length
 
 pub type Problem =
   | wrong_input_size(Sizes)
+  | wrong_output_size(Sizes)
   | bad_tolerance
   | not_mirrored(Size)  // It holds the lowest bin that's at fault.
 
@@ -25,10 +27,48 @@ Problem is Shown {
     match self {
       :wrong_input_size(sizes) =>
         "the input has {sizes.actual} floats, and should have {sizes.expected}"
+      :wrong_output_size(sizes) =>
+        "the output has {sizes.actual} floats, and should have {sizes.expected}"
       :bad_tolerance => "the tolerance is negative or isn't a number"
       :not_mirrored(bin) => "bin {bin} isn't mirrored within the tolerance"
     }
   }
+}
+
+// Returns the same spectrum in another layout. `length` is the signal's, since a half layout's size
+// doesn't always tell it.
+//
+// If `to` leaves out numbers that `from` stores, the spectrum has to pass `check_mirrored`. The
+// numbers that are kept are copied as they are, and not averaged with their mirrors.
+pub fn convert<T: Float + Ordered>(
+  input: [T],
+  from: Layout,
+  to: Layout,
+  length: Length,
+  tolerance: T = 0,
+) -> List<T> fails Problem {
+  check_input(input, from, length, tolerance)  // A wrong length mustn't get as far as allocating.
+  var output = List.filled(to.size(length), T(0))
+  convert_into(input, from, edit output, to, length, tolerance)
+  output
+}
+
+// Like `convert`, but fills a buffer of `to.size(length)` floats, and doesn't allocate.
+pub fn convert_into<T: Float + Ordered>(
+  input: [T],
+  from: Layout,
+  edit output: [T],
+  to: Layout,
+  length: Length,
+  tolerance: T = 0,
+) fails Problem {
+  claim if fails { identical(output, old output) }
+  claim never allocates
+
+  check_input(input, from, length, tolerance)
+  check_output(output, to, length)
+  if converting.folds(from, to) { check_mirrored(input, from, length, tolerance) }
+  converting.convert(input, from, edit output, to, length)
 }
 
 // Fails unless the spectrum could be a real signal's. Each negative frequency has to be the
@@ -54,4 +94,11 @@ fn check_input<T: Float + Ordered>(input: [T], layout: Layout, length: Length, t
   }
 
   if tolerance.is_nan() or tolerance < 0 { fail :bad_tolerance }
+}
+
+fn check_output<T>(output: [T], layout: Layout, length: Length) fails Problem {
+  expected = layout.size(length)
+  if output.size != expected {
+    fail :wrong_output_size(Sizes { expected, actual: output.size })
+  }
 }

@@ -62,3 +62,28 @@ pub fn store<T: Float + Ordered>(whole: Whole<T>, layout: Layout) -> List<T> {
     :imaginary => whole.imaginaries[label.bin]
   })
 }
+
+// Reads a spectrum. What the layout leaves out is the conjugate of its mirror, or else zero.
+pub fn load<T: Float + Ordered>(values: [T], layout: Layout, length: Int) -> Whole<T> {
+  var whole = Whole { reals: List.filled(length, T(0)), imaginaries: List.filled(length, T(0)) }
+  for slot, label in labels(layout, length) {
+    match label.part {
+      :real => whole.reals[label.bin] = values[slot]
+      :imaginary if layout.sign is :positive => whole.imaginaries[label.bin] = -values[slot]
+      :imaginary => whole.imaginaries[label.bin] = values[slot]
+    }
+  }
+
+  if layout.bins is :half | :half_compact | :half_tucked {
+    for bin in length / 2 + 1..length {
+      whole.reals[bin] = whole.reals[mirror(length, bin)]
+      whole.imaginaries[bin] = -whole.imaginaries[mirror(length, bin)]
+    }
+  }
+
+  whole
+}
+
+pub fn convert<T: Float + Ordered>(input: [T], from: Layout, to: Layout, length: Int) -> List<T> {
+  store(load(input, from, length), to)
+}

@@ -28,3 +28,15 @@ pub fn mirrored<T: Float + Ordered>(length: Int) -> Whole<T> {
 
   whole
 }
+
+// A spectrum that uses every slot of the layout, and so is only mirrored if it has to be.
+pub fn distinct<T: Float + Ordered>(layout: Layout, length: Int) -> List<T> {
+  plain.store(lopsided<T>(length), layout)
+}
+
+// An output buffer in which a slot that's never written shows up, since a NaN equals nothing.
+pub fn unwritten<T: Float + Ordered>(layout: Layout, length: Int) -> List<T> {
+  List.filled(layout.size(length), T.nan())
+}
+
+pub fn bits(values: [F64]) -> List<u64> { values.map(x => x.bits()) }

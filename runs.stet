@@ -93,6 +93,31 @@ pub fn transfer<T: Float + Ordered>(
   })
 }
 
+// Zeroes the inner frequencies above `kept`, and their negatives.
+pub fn clear_above<T: Float + Ordered>(
+  edit values: [T],
+  layout: Layout,
+  length: Length,
+  kept: Size,
+) {
+  require kept <= inner_count(length)
+
+  count = inner_count(length) - kept
+  clear(edit values, locate(layout, length, kept + 1, count))
+  if not layout.is_half() {
+    clear(edit values, locate(layout, length, length - kept - count, count))
+  }
+}
+
+fn clear<T: Float + Ordered>(edit values: [T], run: Run) {
+  if run.parts is :interleaved {
+    values[run.real_start..run.real_start + 2 * run.count].fill(0)
+  } else {
+    values[run.real_start..run.real_start + run.count].fill(0)
+    values[run.imaginary_start..run.imaginary_start + run.count].fill(0)
+  }
+}
+
 // Whether each bin of one run is within the tolerance of the conjugate of its mirror in the other.
 pub fn are_mirrored<T: Float + Ordered>(values: [T], a: Run, b: Run, tolerance: T) -> Bool {
   require a.parts == b.parts, a.count == b.count

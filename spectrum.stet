@@ -5,6 +5,7 @@ pub module
 import ./converting
 import ./layouts
 import ./mirroring
+import ./resizing
 
 pub type Layout = layouts.Layout
 pub type Bins = layouts.Bins
@@ -18,6 +19,7 @@ pub type Problem =
   | wrong_output_size(Sizes)
   | bad_tolerance
   | not_mirrored(Size)  // It holds the lowest bin that's at fault.
+  | nyquist_too_small
 
 // Sizes in floats.
 pub data Sizes { expected: Size, actual: Size }
@@ -31,6 +33,8 @@ Problem is Shown {
         "the output has {sizes.actual} floats, and should have {sizes.expected}"
       :bad_tolerance => "the tolerance is negative or isn't a number"
       :not_mirrored(bin) => "bin {bin} isn't mirrored within the tolerance"
+      :nyquist_too_small =>
+        "the Nyquist value is too small to halve exactly, so padding needs a tolerance"
     }
   }
 }
@@ -69,6 +73,54 @@ pub fn convert_into<T: Float + Ordered>(
   check_output(output, to, length)
   if converting.folds(from, to) { check_mirrored(input, from, length, tolerance) }
   converting.convert(input, from, edit output, to, length)
+}
+
+// Returns the spectrum padded with zeros or trimmed to `new_length`, in the same layout. Both
+// happen at the highest frequencies, and nothing is rescaled.
+//
+// Padding an even length shares its Nyquist value between the positive and the negative frequency.
+// Trimming to an even length adds those two, so it undoes padding.
+//
+// The tolerance only matters when a half layout of even length is padded. That can't keep an
+// imaginary part at Nyquist, or the last bit of a value whose half underflows. The call fails if it
+// would lose more than the tolerance.
+pub fn resize<T: Float + Ordered>(
+  input: [T],
+  layout: Layout,
+  length: Length,
+  new_length: Length,
+  tolerance: T = 0,
+) -> List<T> fails Problem {
+  check_input(input, layout, length, tolerance)
+  var output = List.filled(layout.size(new_length), T(0))
+  resize_into(input, layout, length, edit output, new_length, tolerance)
+  output
+}
+
+// Like `resize`, but fills a buffer of `layout.size(new_length)` floats, and doesn't allocate.
+pub fn resize_into<T: Float + Ordered>(
+  input: [T],
+  layout: Layout,
+  length: Length,
+  edit output: [T],
+  new_length: Length,
+  tolerance: T = 0,
+) fails Problem {
+  claim if fails { identical(output, old output) }
+  claim never allocates
+
+  check_input(input, layout, length, tolerance)
+  check_output(output, layout, new_length)
+  if layout.is_half() and length % 2 == 0 and new_length > length {
+    nyquist = length / 2
+    if not mirroring.is_bin_mirrored(input, layout, length, nyquist, tolerance) {
+      fail :not_mirrored(nyquist)
+    }
+
+    if resizing.halving_loss(input, layout, length) > tolerance { fail :nyquist_too_small }
+  }
+
+  resizing.resize(input, layout, length, edit output, new_length)
 }
 
 // Fails unless the spectrum could be a real signal's. Each negative frequency has to be the

@@ -1,6 +1,7 @@
 // The plain version, which the tests and the benchmark compare the package with. It's written from
 // the descriptions of the layouts, and must call none of the package's code.
 
+import math { tau }
 import spectrum { Layout, Part }
 
 // Says which number a slot holds.
@@ -86,4 +87,43 @@ pub fn load<T: Float + Ordered>(values: [T], layout: Layout, length: Int) -> Who
 
 pub fn convert<T: Float + Ordered>(input: [T], from: Layout, to: Layout, length: Int) -> List<T> {
   store(load(input, from, length), to)
+}
+
+// Each frequency that both lengths have adds its share to its new bin.
+pub fn resize<T: Float + Ordered>(
+  input: [T],
+  layout: Layout,
+  length: Int,
+  new_length: Int,
+) -> List<T> {
+  before = load(input, layout, length)
+  var after = Whole {
+    reals: List.filled(new_length, T(0)),
+    imaginaries: List.filled(new_length, T(0)),
+  }
+
+  highest = min(length, new_length) / 2
+  for frequency in -highest..=highest {
+    share = T(if 2 * frequency.abs() == length { 0.5 } else { 1.0 })
+    (from, to) = (frequency.floor_mod(length), frequency.floor_mod(new_length))
+    after.reals[to] += share * before.reals[from]
+    after.imaginaries[to] += share * before.imaginaries[from]
+  }
+
+  store(after, layout)
+}
+
+// The spectrum of a real signal, by the definition of the DFT.
+pub fn transform(signal: [F64]) -> Whole<F64> {
+  length = signal.size
+  var whole = Whole { reals: List.filled(length, 0.0), imaginaries: List.filled(length, 0.0) }
+  for bin in 0..length {
+    for time, sample in signal {
+      angle = -tau * F64(bin * time % length) / F64(length)
+      whole.reals[bin] += sample * angle.cos()
+      whole.imaginaries[bin] += sample * angle.sin()
+    }
+  }
+
+  whole
 }

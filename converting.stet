@@ -23,21 +23,9 @@ pub fn convert<T: Float + Ordered>(
 ) {
   require input.size == from.size(length), output.size == to.size(length)
 
-  count = runs.inner_count(length)
-  conjugate = from.sign != to.sign
-  positives = runs.positive(from, length, count)
-  runs.transfer(input, positives, edit output, runs.positive(to, length, count), Change {
-    negate: conjugate,
-  })
-
+  convert_inner_bins(input, from, edit output, to, length, is_negative: false)
   if not to.is_half() {
-    (source, change) = if from.is_half() {
-      (positives, Change { reverse: true, negate: not conjugate })
-    } else {
-      (runs.negative(from, length, count), Change { negate: conjugate })
-    }
-
-    runs.transfer(input, source, edit output, runs.negative(to, length, count), change)
+    convert_inner_bins(input, from, edit output, to, length, is_negative: true)
   }
 
   convert_bin(input, from, edit output, to, length, 0)
@@ -50,6 +38,36 @@ pub fn convert<T: Float + Ordered>(
   }
 }
 
+// Fills the output's positive inner bins, or its negative ones.
+fn convert_inner_bins<T: Float + Ordered>(
+  input: [T],
+  from: Layout,
+  edit output: [T],
+  to: Layout,
+  length: Length,
+  is_negative: Bool,
+) {
+  needs_negative = is_negative != (from.sign != to.sign)
+  is_from_mirror = needs_negative and from.is_half()
+  reads_negative = needs_negative and not is_from_mirror
+
+  count = runs.inner_count(length)
+  source = if reads_negative {
+    runs.negative(from, length, count)
+  } else {
+    runs.positive(from, length, count)
+  }
+
+  target = if is_negative {
+    runs.negative(to, length, count)
+  } else {
+    runs.positive(to, length, count)
+  }
+
+  change = Change { reverse: reads_negative != is_negative, negate: is_from_mirror }
+  runs.transfer(input, source, edit output, target, change)
+}
+
 fn convert_bin<T: Float + Ordered>(
   input: [T],
   from: Layout,
@@ -60,13 +78,13 @@ fn convert_bin<T: Float + Ordered>(
 ) {
   require bin < length
 
-  is_from_mirror = from.is_half() and 2 * bin > length
-  source_bin = if is_from_mirror { length - bin } else { bin }
-  conjugate = (from.sign != to.sign) != is_from_mirror
+  needed_bin = if from.sign != to.sign and bin > 0 { length - bin } else { bin }
+  is_from_mirror = from.is_half() and 2 * needed_bin > length
+  source_bin = if is_from_mirror { length - needed_bin } else { needed_bin }
   for part in Part.all {
     slot = to.slot(length, bin, part) else continue
     output[slot] = match from.slot(length, source_bin, part) {
-      some(source) => signed(input[source], conjugate and part is :imaginary)
+      some(source) => signed(input[source], is_from_mirror and part is :imaginary)
       none => 0  // Only an imaginary zero is left out.
     }
   }

@@ -23,8 +23,9 @@ pub type Parts =
   | split           // All the real parts, and then all the imaginary parts.
   | split_reversed  // The same, with the imaginary parts backward.
 
-// The sign of the exponent in the transform that made the spectrum. Most use a negative one. For a
-// real signal, the other gives the same numbers with the imaginary parts negated.
+// The sign of the exponent in the transform that made the spectrum. Most use a negative one, and
+// the other swaps each frequency with its negative. For a real signal, that negates the imaginary
+// parts.
 pub type Sign = negative | positive
 
 pub type Part = real | imaginary

@@ -31,6 +31,14 @@ test "a few spectra convert as worked out by hand" {
     == [1.0, 6.0, 1.0, -2.0, 0.0, 2.0]
 }
 
+test "changing the sign is right for a complex signal too" {
+  // The signal is 0, i, 0, 0. Bin k is i times (-i)^k with a negative exponent, and i times i^k
+  // with a positive one.
+  negative = [0.0, 1.0, 1.0, 0.0, 0.0, -1.0, -1.0, 0.0]
+  positive = [0.0, 1.0, -1.0, 0.0, 0.0, -1.0, 1.0, 0.0]
+  expect convert(negative, full, Layout { bins: :full, sign: :positive }, 4) == positive
+}
+
 test "every pair of layouts agrees with the plain version, in F32" {
   agrees_with_plain<F32>(each(Layout.all()), each(samples.lengths))
 }

@@ -56,11 +56,16 @@ fn mirror(length: Int, bin: Int) -> Int { (-bin).floor_mod(length) }
 // A whole spectrum in a DFT's order, as a transform with a negative exponent gives it.
 pub data Whole<T> { reals: List<T>, imaginaries: List<T> }
 
+// The bin of a Whole that a layout means by this one.
+fn whole_bin(layout: Layout, length: Int, bin: Int) -> Int {
+  if layout.sign is :positive { mirror(length, bin) } else { bin }
+}
+
 pub fn store<T: Float + Ordered>(whole: Whole<T>, layout: Layout) -> List<T> {
-  labels(layout, whole.reals.size).map(label => match label.part {
-    :real => whole.reals[label.bin]
-    :imaginary if layout.sign is :positive => -whole.imaginaries[label.bin]
-    :imaginary => whole.imaginaries[label.bin]
+  length = whole.reals.size
+  labels(layout, length).map(label => match label.part {
+    :real => whole.reals[whole_bin(layout, length, label.bin)]
+    :imaginary => whole.imaginaries[whole_bin(layout, length, label.bin)]
   })
 }
 
@@ -69,14 +74,14 @@ pub fn load<T: Float + Ordered>(values: [T], layout: Layout, length: Int) -> Who
   var whole = Whole { reals: List.filled(length, T(0)), imaginaries: List.filled(length, T(0)) }
   for slot, label in labels(layout, length) {
     match label.part {
-      :real => whole.reals[label.bin] = values[slot]
-      :imaginary if layout.sign is :positive => whole.imaginaries[label.bin] = -values[slot]
-      :imaginary => whole.imaginaries[label.bin] = values[slot]
+      :real => whole.reals[whole_bin(layout, length, label.bin)] = values[slot]
+      :imaginary => whole.imaginaries[whole_bin(layout, length, label.bin)] = values[slot]
     }
   }
 
   if layout.bins is :half | :half_compact | :half_tucked {
-    for bin in length / 2 + 1..length {
+    for left_out in length / 2 + 1..length {
+      bin = whole_bin(layout, length, left_out)
       whole.reals[bin] = whole.reals[mirror(length, bin)]
       whole.imaginaries[bin] = -whole.imaginaries[mirror(length, bin)]
     }

@@ -3,6 +3,7 @@
 pub module
 
 import ./converting
+import ./identifying
 import ./layouts
 import ./mirroring
 import ./resizing
@@ -13,6 +14,11 @@ pub type Parts = layouts.Parts
 pub type Sign = layouts.Sign
 pub type Part = layouts.Part
 pub type Length = layouts.Length
+pub type Match = identifying.Match
+
+// Layouts can coincide at one length and differ at another, so `several` means that this length
+// can't tell them apart.
+pub type Identity = one(Match) | several(List<Match>) | unknown
 
 pub type Problem =
   | wrong_input_size(Sizes)
@@ -138,6 +144,29 @@ pub fn check_mirrored<T: Float + Ordered>(
   }
 }
 
+// Returns the real signal that `identify` knows. For a complex routine, add imaginary parts of
+// zero.
+pub fn test_signal<T: Float + Ordered>(length: Length) -> List<T> {
+  identifying.test_signal<T>(length)
+}
+
+// Finds the layout of a routine, from the spectrum that it gave for `test_signal(length)`. The
+// routine may scale its output by any positive gain. `relative_tolerance` is the error that's
+// allowed in each float, as a fraction of the largest.
+pub fn identify<T: Float + Ordered>(
+  observed: [T],
+  length: Length,
+  relative_tolerance: F64 = 1e-3,
+) -> Identity fails Problem {
+  check_tolerance(relative_tolerance)
+  matches = identifying.matches(observed, length, relative_tolerance)
+  match matches.size {
+    0 => :unknown
+    1 => :one(matches[0])
+    else => :several(matches)
+  }
+}
+
 fn check_input<T: Float + Ordered>(input: [T], layout: Layout, length: Length, tolerance: T)
     fails Problem {
   expected = layout.size(length)
@@ -145,7 +174,7 @@ fn check_input<T: Float + Ordered>(input: [T], layout: Layout, length: Length, t
     fail :wrong_input_size(Sizes { expected, actual: input.size })
   }
 
-  if tolerance.is_nan() or tolerance < 0 { fail :bad_tolerance }
+  check_tolerance(tolerance)
 }
 
 fn check_output<T>(output: [T], layout: Layout, length: Length) fails Problem {
@@ -153,4 +182,8 @@ fn check_output<T>(output: [T], layout: Layout, length: Length) fails Problem {
   if output.size != expected {
     fail :wrong_output_size(Sizes { expected, actual: output.size })
   }
+}
+
+fn check_tolerance<T: Float + Ordered>(tolerance: T) fails Problem {
+  if tolerance.is_nan() or tolerance < 0 { fail :bad_tolerance }
 }

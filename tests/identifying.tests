@@ -1,0 +1,67 @@
+import spectrum { Identity, Layout, Match, identify, test_signal }
+import ./plain
+import ./samples
+
+const full = Layout { bins: :full }
+
+// What a routine with this layout makes of the test signal.
+fn output_of(layout: Layout, length: Int) -> List<F64> {
+  plain.store(plain.transform(test_signal<F64>(length)), layout)
+}
+
+fn layouts_of(identity: Identity) -> List<Layout> {
+  match identity {
+    :one(found) => [found.layout]
+    :several(all) => all.map(found => found.layout)
+    :unknown => []
+  }
+}
+
+test "a layout is only confused with those that store every real signal the same way" {
+  length = each(1..=40)
+  transformed = plain.transform(test_signal<F64>(length))
+  stored = Layout.all().map(layout => (layout, plain.store(samples.mirrored<F64>(length), layout)))
+  for (layout, values) in stored {
+    twins = stored.filter(other => other.1 == values).map(other => other.0)
+    identity = identify(plain.store(transformed, layout), length)
+    expect layouts_of(identity) == twins
+    expect (identity is :one(_)) == (twins.size == 1)
+  }
+}
+
+test "an odd and an even length together leave one layout" {
+  layout = each(Layout.all())
+  for_odd = layouts_of(identify(output_of(layout, 15), 15))
+  for_even = layouts_of(identify(output_of(layout, 16), 16))
+  expect for_even.filter(other => for_odd.has(other)) == [layout]
+}
+
+test "a routine in F32 is identified, with its gain" {
+  layout = Layout { bins: :half_tucked, sign: :positive }
+  gain = each(2.0, 1.0 / 64.0, 1e-20, 1e20)
+  identity = identify(output_of(layout, 64).map(x => F32(x * gain)), 64)
+  expect identity is :one(found)
+    and found.layout == layout
+    and (found.gain / gain - 1.0).abs() < 1e-6
+}
+
+test "one wrong float makes the output unknown" {
+  var output = output_of(full, 12)
+  output[each(0..24)] += each(0.1, F64.nan(), F64.infinity())
+  expect identify(output, 12) == :unknown
+}
+
+test "the tolerance is a fraction of the largest float" {
+  var output = output_of(full, 12).map(x => 100.0 * x)
+  output[5] += 0.01 * output[0]
+  expect layouts_of(identify(output, 12, 0.011)) == [full]
+  expect identify(output, 12, 0.009) == :unknown
+  expect identify(output, 12, each(-1.0, F64.nan())) fails :bad_tolerance
+}
+
+test "silence, a negative gain and a wrong size are unknown" {
+  expect identify(List.filled(24, 0.0), 12) == :unknown
+  expect identify(output_of(full, 12).map(x => -x), 12) == :unknown
+  expect identify(output_of(full, 12), 1 << 47) == :unknown
+  expect identify(List<F64>(), 1) == :unknown
+}

@@ -6,6 +6,7 @@
 // that's shorter than a row needs scalar code.
 
 const lanes = 16
+const block_size = 256  // This many pairs stay in the nearest cache.
 
 type Row<T> = [T; lanes]
 
@@ -111,20 +112,35 @@ pub simd fn deinterleave<T: Float + Ordered>(
     return
   }
 
-  for start in 0..size by lanes {
-    at = min(start, size - lanes)
-    var real = [T(0); lanes], imaginary = [T(0); lanes]
+  // Stores that alternate between two lines take twice as long, so each block is read twice
+  // instead.
+  for first in 0..size by block_size {
+    end = min(first + block_size, size)
+    extract(pairs, 0, first, end, edit reals, real_change)
+    extract(pairs, 1, first, end, edit imaginaries, imaginary_change)
+  }
+}
+
+// Copies one number from each of the pairs from `first` up to `end`. `offset` says which.
+inline fn extract<T: Float + Ordered>(
+  pairs: [T],
+  offset: Int,
+  first: Size,
+  end: Size,
+  edit line: [T],
+  change: Change,
+) {
+  require pairs.size == 2 * line.size, lanes <= end <= line.size, 0 <= offset <= 1
+
+  for start in first..end by lanes {
+    at = min(start, end - lanes)
+    (low, high) = (load(pairs, 2 * at), load(pairs, 2 * at + lanes))
+    var row = [T(0); lanes]
     for k in 0..lanes {
-      real[k] = pairs[2 * (at + k)]
-      imaginary[k] = pairs[2 * (at + k) + 1]
+      row[k] = if 2 * k < lanes { low[2 * k + offset] } else { high[2 * k + offset - lanes] }
     }
 
-    store(changed(real, real_change), edit reals, row_position(at, size, real_change.reverse))
-    store(
-      changed(imaginary, imaginary_change),
-      edit imaginaries,
-      row_position(at, size, imaginary_change.reverse),
-    )
+    store(changed(row, change), edit line, row_position(at, line.size, change.reverse))
   }
 }
 

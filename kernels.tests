@@ -37,7 +37,7 @@ test "pairs are copied" {
 }
 
 test "lines are interleaved, and come apart again" {
-  size = each(0..=most_items)
+  size = each(0, block_size - 20, 2 * block_size - 20) + each(0..=most_items)
   (real_change, imaginary_change) = (each_change(), each_change())
   (reals, imaginaries) = (counting(size, 1), counting(size, 101))
   var pairs = List.filled(2 * size, 0.0), lines = List.filled(2 * size, 0.0)

@@ -122,8 +122,9 @@ pub fn resize<T: Float + Ordered>(
 pub fn transform(signal: [F64]) -> Whole<F64> {
   length = signal.size
   var whole = Whole { reals: List.filled(length, 0.0), imaginaries: List.filled(length, 0.0) }
-  for bin in 0..length {
-    for time, sample in signal {
+  for time, sample in signal {
+    if sample == 0.0 { continue }  // This lets a long signal be transformed if it's mostly silent.
+    for bin in 0..length {
       angle = -tau * F64(bin * time % length) / F64(length)
       whole.reals[bin] += sample * angle.cos()
       whole.imaginaries[bin] += sample * angle.sin()

@@ -72,6 +72,10 @@ pub fn convert_into<T: Float + Ordered>(
   length: Length,
   tolerance: T = 0,
 ) fails Problem {
+  // A well-formed call is only ever refused on its way into a half layout.
+  spec is_well_formed =
+    input.size == from.size(length) and output.size == to.size(length) and tolerance >= 0
+  claim if not to.is_half() { succeeds == is_well_formed }
   claim if fails { identical(output, old output) }
   claim never allocates
 
@@ -112,6 +116,13 @@ pub fn resize_into<T: Float + Ordered>(
   new_length: Length,
   tolerance: T = 0,
 ) fails Problem {
+  // A well-formed call is only ever refused when it pads a half layout of even length.
+  spec is_well_formed =
+    input.size == layout.size(length) and output.size == layout.size(new_length) and tolerance >= 0
+  claim if not layout.is_half() or length % 2 == 1 or new_length <= length {
+    succeeds == is_well_formed
+  }
+
   claim if fails { identical(output, old output) }
   claim never allocates
 

@@ -1,0 +1,29 @@
+// A generic function is proved for the types that it's called with, so these calls ask for both
+// kinds of float. The package's users can't import this file.
+import ./spectrum { Layout, Length }
+
+pub fn call_in_f32(
+  input: [F32],
+  edit output: [F32],
+  from: Layout,
+  to: Layout,
+  length: Length,
+  new_length: Length,
+  tolerance: F32,
+) {
+  spectrum.convert_into(input, from, edit output, to, length, tolerance)
+  spectrum.resize_into(input, from, length, edit output, new_length, tolerance)
+}
+
+pub fn call_in_f64(
+  input: [F64],
+  edit output: [F64],
+  from: Layout,
+  to: Layout,
+  length: Length,
+  new_length: Length,
+  tolerance: F64,
+) {
+  spectrum.convert_into(input, from, edit output, to, length, tolerance)
+  spectrum.resize_into(input, from, length, edit output, new_length, tolerance)
+}

@@ -5,7 +5,7 @@ import random
 import spectrum { Layout, Length }
 import ./plain
 
-type Mismatch { what: Text }
+data Mismatch { what: Text }
 
 fn check(is_right: Bool, what: Str) {
   if not is_right { fail Mismatch { what } }

@@ -17,3 +17,15 @@
 5. A call that's refused leaves my output buffer as it was.
 6. I'm never told that my routine has a layout that doesn't fit its output, nor given a guess
    when several fit.
+
+## Other rules
+- A fold keeps one side's numbers as they are, and doesn't average them with their mirrors.
+- A difference is compared with the tolerance after it's rounded to the spectrum's own float type.
+- A NaN mirrors nothing, even with an infinite tolerance. Equal infinities mirror each other.
+- `:half` has slots for DC's and Nyquist's imaginary parts. Conversions carry whatever is in them,
+  unless the target has no such slots. Resizing to another length writes zero in Nyquist's.
+- A zero that unfolding or padding adds is +0.
+- Trimming drops the frequencies above the new length's highest, however large they are.
+- A negative or NaN tolerance is refused, even by a call that wouldn't have used it.
+- A length is at least 1, so there's no empty spectrum.
+- `identify` accepts any positive gain. An output that's negated, or of the wrong size, is `:unknown`.

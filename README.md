@@ -1,3 +1,100 @@
 # spectrum
+Converts frequency spectra among full, centered and half-length layouts, for odd and even lengths. It
+also pads and trims them, and works out a routine's layout from a test signal. A spectrum is one flat
+list of F32s or F64s.
 
-Converts frequency spectra among full, centered and half-length layouts.
+Add it to your project with `stet add PATH/TO/THIS/FOLDER dsp/spectrum`.
+
+```stet
+import dsp/spectrum { Layout }
+
+const tucked = Layout { bins: :half_tucked }
+const centered = Layout { bins: :centered, parts: :split }
+
+fn main() {
+  // The spectrum of the signal 1, 2, 3, 4: DC, Nyquist, and then bin 1.
+  packed = [10.0, -2.0, -2.0, 2.0]
+  whole = spectrum.convert(packed, tucked, centered, length: 4)
+  Console.print("{whole}")  // [-2, -2, 10, -2, 0, -2, 0, 2]
+
+  // Folding fails unless the spectrum is mirrored. Leave room for your transform's rounding.
+  folded = spectrum.convert(whole, centered, tucked, length: 4, tolerance: 1e-9)
+  padded = spectrum.resize(folded, tucked, length: 4, new_length: 6)
+  Console.print("{padded}")  // [10, 0, -2, 2, -1, 0]
+  Console.print("{spectrum.resize(padded, tucked, length: 6, new_length: 4)}")  // [10, -2, -2, 2]
+}
+```
+
+demo/main.stet identifies an unknown routine and uses its output. Build it with
+`stet build demo/main.stet -o tmp/demo`, and run `tmp/demo`.
+
+## Calls
+`length` is always the number of samples in the signal, and not the number of floats.
+
+| Call | What it does |
+|-|-|
+| `convert(input, from, to, length, tolerance = 0)` | Returns the spectrum in another layout. |
+| `resize(input, layout, length, new_length, tolerance = 0)` | Pads the highest frequencies with zeros, or trims them. |
+| `convert_into(input, from, edit output, to, length, tolerance = 0)` | `convert`, into your own buffer. |
+| `resize_into(input, layout, length, edit output, new_length, tolerance = 0)` | `resize`, into your own buffer. |
+| `check_mirrored(input, layout, length, tolerance = 0)` | Fails unless the spectrum could be a real signal's. |
+| `test_signal<F32>(length)` | Returns a real signal to give to a routine. |
+| `identify(observed, length, relative_tolerance = 1e-3)` | Reads that routine's output, and returns `:one(match)`, `:several(matches)` or `:unknown`. A match has a `layout` and a `gain`. |
+| `layout.size(length)` | The number of floats that a buffer needs. |
+| `layout.slot(length, bin, part)` | Where a bin's `:real` or `:imaginary` part is, if it's stored. |
+
+A call that's refused fails with a `Problem`, which prints as a message.
+
+## Layouts
+A `Layout` has three fields. `bins` says which bins are stored. Here `r1` and `i1` are the parts of
+frequency 1, `c1` is both, and the parts are interleaved.
+
+| `bins` | Length 4 | Length 5 |
+|-|-|-|
+| `:full` | `c0 c1 c2 c-1` | `c0 c1 c2 c-2 c-1` |
+| `:centered` | `c2 c-1 c0 c1` | `c-2 c-1 c0 c1 c2` |
+| `:centered_nyquist_last` | `c-1 c0 c1 c2` | `c-2 c-1 c0 c1 c2` |
+| `:half` | `c0 c1 c2` | `c0 c1 c2` |
+| `:half_compact` | `r0 c1 r2` | `r0 c1 c2` |
+| `:half_tucked` | `r0 r2 c1` | `r0 i2 c1 r2` |
+
+`parts` is `:interleaved` (the default), `:split` for all the real parts and then the imaginary ones,
+or `:split_reversed`, which has the imaginary ones backward. So what's usually called "halfcomplex" is
+`Layout { bins: :half_compact, parts: :split_reversed }`.
+
+`sign` is that of the transform's exponent, `:negative` (the default) or `:positive`. Changing it swaps
+each frequency with its negative, which for a real signal flips the signs of the imaginary parts.
+
+## The end frequencies
+- **Folding** is any conversion to a layout that stores fewer numbers. Each frequency has to be the
+  conjugate of its negative, and DC and Nyquist have to be real, within the tolerance in each float.
+  The tolerance is absolute, so scale it to your data.
+- **Padding** an even length gives half of Nyquist to the positive frequency and half to the negative.
+  **Trimming** to an even length adds the two. Nothing is rescaled, so to resample a signal, multiply
+  by `new_length / length` yourself.
+- **Padding a half layout** of even length fails if it would lose more than the tolerance. That takes
+  an imaginary part at Nyquist, or a Nyquist value so near zero that its half underflows. If your
+  signal can fade to nothing, pass a tolerance above zero.
+- **Some layouts coincide** at some lengths, and `identify` then lists them all. An odd and an even
+  length together, such as 15 and 16, leave just one.
+
+## Speed
+At 4,096 and a million bins, a conversion takes about as long as copying a full spectrum: on an AVX-512
+server, at most 1.5 times as long, and with AVX2 alone up to 2.3 times. Each call also spends about
+150 ns on the end bins and its checks. To time your machine, build bench/main.stet and run it.
+
+## What's proved, and what's tested
+These are proved:
+- Every slot that `layout.slot` returns is inside the buffer, and no two numbers share one. It only
+  leaves out a half layout's negative frequencies, and a compact or tucked one's imaginary zeros.
+- When `convert_into` or `resize_into` is refused, the output is unchanged. Neither allocates.
+- Given the right sizes and a valid tolerance, those two can only refuse a conversion to a half layout,
+  or the padding of a half layout of even length.
+
+The numbers that come out are only tested, as is the vector code, whose indexes are checked as it runs.
+- Every pair of layouts agrees with the plain version in tests/plain.stet, in F32 and F64. test/built.sh
+  repeats that on real vector instructions, and takes two layouts up to four million bins.
+- Rearranging and going back restores every bit, except that Stet treats all NaNs as one.
+- A spectrum with any one float outside the tolerance isn't folded.
+- Padding and then trimming restores the original, including an extreme Nyquist value.
+- `identify` returns just the layouts that fit, for every layout at each length up to 40.

@@ -1,70 +1,67 @@
 // Decides whether a spectrum is mirrored, as a real signal's is.
 
 import ./kernels { is_near }
-import ./layouts { Layout, Length, Part, is_own_mirror }
+import ./places { Frequency, Places, Slots }
 import ./runs
 
 // Returns the lowest bin that folding would change by more than the tolerance, or whose mirror it
 // would.
-pub fn first_unmirrored_bin<T: Float + Ordered>(
+pub inline fn first_unmirrored_bin<T: Float + Ordered>(
   values: [T],
-  layout: Layout,
-  length: Length,
+  places: Places,
   tolerance: T,
 ) -> Size? {
-  require values.size == layout.size(length)
-
-  if not is_bin_mirrored(values, layout, length, 0, tolerance) { return 0 }
+  if not is_real(values, places.dc(), tolerance) { return 0 }
+  if places.length == 1 { return none }
 
   // The vector loop only says whether all is well, so a refusal takes a second, slower look.
-  first_in_doubt = if are_inner_bins_mirrored(values, layout, length, tolerance) {
-    runs.inner_count(length) + 1
-  } else {
-    1
+  if not are_inner_bins_mirrored(values, places, tolerance) {
+    for frequency in 1..places.highest() {
+      if not is_mirrored(values, places, frequency, tolerance) { return frequency }
+    }
   }
 
-  for bin in first_in_doubt..=length / 2 {
-    if not is_bin_mirrored(values, layout, length, bin, tolerance) { return bin }
-  }
-
-  none
+  if is_highest_mirrored(values, places, tolerance) { none } else { places.highest() }
 }
 
-fn are_inner_bins_mirrored<T: Float + Ordered>(
+pub inline fn is_highest_mirrored<T: Float + Ordered>(
   values: [T],
-  layout: Layout,
-  length: Length,
+  places: Places,
   tolerance: T,
 ) -> Bool {
-  if layout.is_half() { return true }
+  if not places.is_odd() { return is_real(values, places.end(false), tolerance) }
 
-  count = runs.inner_count(length)
+  // A half layout stores just one of the two, and so they can't disagree.
+  places.layout.is_half() or is_mirrored(values, places, places.highest(), tolerance)
+}
+
+inline fn are_inner_bins_mirrored<T: Float + Ordered>(
+  values: [T],
+  places: Places,
+  tolerance: T,
+) -> Bool {
+  count = places.inner_count()
+  if places.layout.is_half() or count == 0 { return true }
+
   runs.are_mirrored(
     values,
-    runs.positive(layout, length, count),
-    runs.negative(layout, length, count),
+    runs.locate(places, 1, count, false),
+    runs.locate(places, 1, count, true),
     tolerance,
   )
 }
 
-pub fn is_bin_mirrored<T: Float + Ordered>(
+inline fn is_real<T: Float + Ordered>(values: [T], bin: Slots, tolerance: T) -> Bool {
+  not bin.has_imaginary or values[bin.imaginary].abs() <= tolerance
+}
+
+inline fn is_mirrored<T: Float + Ordered>(
   values: [T],
-  layout: Layout,
-  length: Length,
-  bin: Size,
+  places: Places,
+  frequency: Frequency,
   tolerance: T,
 ) -> Bool {
-  require values.size == layout.size(length), bin < length
-
-  if is_own_mirror(length, bin) {
-    slot = layout.slot(length, bin, :imaginary) else return true
-    return values[slot].abs() <= tolerance
-  }
-
-  Part.all.all(part => {
-    // A half layout stores just one of the two, and so they can't disagree.
-    slot = layout.slot(length, bin, part) else return true
-    mirror_slot = layout.slot(length, length - bin, part) else return true
-    is_near(values[slot], kernels.signed(values[mirror_slot], part is :imaginary), tolerance)
-  })
+  (real, imaginary) = places.bin(frequency, false).get(values)
+  (mirror_real, mirror_imaginary) = places.bin(frequency, true).get(values)
+  is_near(real, mirror_real, tolerance) and is_near(imaginary, -mirror_imaginary, tolerance)
 }

@@ -1,40 +1,23 @@
 // Works on many bins at once, by choosing the vector loop that suits their layout.
 
 import ./kernels { Change }
-import ./layouts { Layout, Length, Parts }
+import ./layouts { Parts }
+import ./places { Frequency, Places }
 
 // Where a layout keeps some neighboring bins. The starts are the lowest slots that each part uses.
 pub type Run { parts: Parts, count: Size, real_start: Size, imaginary_start: Size }
 
-// The number of frequencies between DC and the highest one. Every layout keeps these *inner* bins
-// in order, and likewise their negatives. The rest are *end* bins, which are handled one at a time.
-pub fn inner_count(length: Length) -> Size { max(length / 2 - 1, 0) }
+// The inner frequencies from `first` to `last`, or their negatives.
+pub inline fn locate(places: Places, first: Frequency, last: Frequency, is_negative: Bool) -> Run {
+  require 1 <= first <= last <= places.inner_count()
 
-// The frequencies from 1 to `count`.
-pub fn positive(layout: Layout, length: Length, count: Size) -> Run {
-  require count <= inner_count(length)
-
-  locate(layout, length, 1, count)
-}
-
-// The frequencies from `-count` to -1.
-pub fn negative(layout: Layout, length: Length, count: Size) -> Run {
-  require count <= inner_count(length), not layout.is_half()
-
-  locate(layout, length, length - count, count)
-}
-
-fn locate(layout: Layout, length: Length, first_bin: Size, count: Size) -> Run {
-  parts = layout.parts
-  if count == 0 {
-    return Run { parts, count, real_start: 0, imaginary_start: 0 }
+  (a, b) = (places.inner(first, is_negative), places.inner(last, is_negative))
+  Run {
+    parts: places.layout.parts,
+    count: last - first + 1,
+    real_start: min(a.real, b.real),
+    imaginary_start: min(a.imaginary, b.imaginary),
   }
-
-  lowest_imaginary = if parts is :split_reversed { first_bin + count - 1 } else { first_bin }
-  real_start = layout.slot(length, first_bin, :real) else panic("an inner bin has a real slot")
-  imaginary_start = layout.slot(length, lowest_imaginary, :imaginary)
-    else panic("an inner bin has an imaginary slot")
-  Run { parts, count, real_start, imaginary_start }
 }
 
 fn Run.pairs<T>(self, values: [T]) -> [T] { values[@real_start..@real_start + 2 * @count] }
@@ -93,23 +76,7 @@ pub fn transfer<T: Float + Ordered>(
   })
 }
 
-// Zeroes the inner frequencies above `kept`, and their negatives.
-pub fn clear_above<T: Float + Ordered>(
-  edit values: [T],
-  layout: Layout,
-  length: Length,
-  kept: Size,
-) {
-  require kept <= inner_count(length)
-
-  count = inner_count(length) - kept
-  clear(edit values, locate(layout, length, kept + 1, count))
-  if not layout.is_half() {
-    clear(edit values, locate(layout, length, length - kept - count, count))
-  }
-}
-
-fn clear<T: Float + Ordered>(edit values: [T], run: Run) {
+pub fn clear<T: Float + Ordered>(edit values: [T], run: Run) {
   if run.parts is :interleaved {
     values[run.real_start..run.real_start + 2 * run.count].fill(0)
   } else {

@@ -6,6 +6,7 @@ import ./converting
 import ./identifying
 import ./layouts
 import ./mirroring
+import ./places { Places }
 import ./resizing
 
 pub type Layout = layouts.Layout
@@ -81,8 +82,9 @@ pub fn convert_into<T: Float + Ordered>(
 
   check_input(input, from, length, tolerance)
   check_output(output, to, length)
-  if converting.folds(from, to) { check_mirrored(input, from, length, tolerance) }
-  converting.convert(input, from, edit output, to, length)
+  source = Places(from, length)
+  if converting.folds(from, to) { check_mirror(input, source, tolerance) }
+  converting.convert(input, source, edit output, Places(to, length))
 }
 
 // Returns the spectrum padded with zeros or trimmed to `new_length`, in the same layout. Both
@@ -128,16 +130,16 @@ pub fn resize_into<T: Float + Ordered>(
 
   check_input(input, layout, length, tolerance)
   check_output(output, layout, new_length)
+  source = Places(layout, length)
   if layout.is_half() and length % 2 == 0 and new_length > length {
-    nyquist = length / 2
-    if not mirroring.is_bin_mirrored(input, layout, length, nyquist, tolerance) {
-      fail :not_mirrored(nyquist)
+    if not mirroring.is_highest_mirrored(input, source, tolerance) {
+      fail :not_mirrored(length / 2)
     }
 
-    if resizing.halving_loss(input, layout, length) > tolerance { fail :nyquist_too_small }
+    if resizing.halving_loss(input, source) > tolerance { fail :nyquist_too_small }
   }
 
-  resizing.resize(input, layout, length, edit output, new_length)
+  resizing.resize(input, source, edit output, Places(layout, new_length))
 }
 
 // Fails unless the spectrum could be a real signal's. Each negative frequency has to be the
@@ -150,9 +152,7 @@ pub fn check_mirrored<T: Float + Ordered>(
   tolerance: T = 0,
 ) fails Problem {
   check_input(input, layout, length, tolerance)
-  if mirroring.first_unmirrored_bin(input, layout, length, tolerance) is some(bin) {
-    fail :not_mirrored(bin)
-  }
+  check_mirror(input, Places(layout, length), tolerance)
 }
 
 // Returns the real signal that `identify` knows. For a complex routine, add imaginary parts of
@@ -192,6 +192,12 @@ fn check_output<T>(output: [T], layout: Layout, length: Length) fails Problem {
   expected = layout.size(length)
   if output.size != expected {
     fail :wrong_output_size(Sizes { expected, actual: output.size })
+  }
+}
+
+inline fn check_mirror<T: Float + Ordered>(input: [T], places: Places, tolerance: T) fails Problem {
+  if mirroring.first_unmirrored_bin(input, places, tolerance) is some(bin) {
+    fail :not_mirrored(bin)
   }
 }
 

@@ -2,69 +2,73 @@
 // layouts.
 //
 // A *line* is a slice of real parts or of imaginary parts, and *pairs* are the two interleaved.
-// Each loop works a row at a time. Its last row overlaps the one before, so that only a slice
-// that's shorter than a row needs scalar code.
+// Each loop works a row at a time, and only a slice that's shorter than a row needs scalar code.
+//
+// A store that crosses from one cache line to the next takes twice as long. A list usually begins
+// on a cache line, so each loop is told the `slot` at which its output begins in that list, and
+// keeps its rows in step with it. A wrong `slot` only costs time.
 
 const lanes = 16
-const block_size = 256  // This many pairs stay in the nearest cache.
+const lines_ahead = 4  // How many cache lines ahead of a store to prefetch.
 
 type Row<T> = [T; lanes]
 
 // What to do to a line on the way.
 pub data Change { reverse: Bool = false, negate: Bool = false }
 
-pub simd fn copy_line<T: Float + Ordered>(from: [T], edit to: [T], change: Change) {
+pub simd fn copy_line<T: Float + Ordered>(from: [T], edit to: [T], slot: Int, change: Change) {
   require from.size == to.size
 
-  size = from.size
+  size = to.size
   if size < lanes {
     for i in 0..size {
-      to[i] = signed(from[position(i, size, change.reverse)], change.negate)
+      to[i] = signed(from[position(i, 1, size, change.reverse)], change.negate)
     }
 
     return
   }
 
-  for start in 0..size by lanes {
-    at = min(start, size - lanes)
-    store(changed(load(from, row_position(at, size, change.reverse)), change), edit to, at)
-  }
+  specialize(change, fixed => {
+    write_rows(
+      edit to,
+      slot,
+      1,
+      at => changed(load(from, position(at, lanes, size, fixed.reverse)), fixed),
+    )
+  })
 }
 
-// Copies pairs. Reversing keeps each pair's own order, and conjugating negates its second number.
-pub simd fn copy_pairs<T: Float + Ordered>(
-  from: [T],
-  edit to: [T],
-  reverse: Bool,
-  conjugate: Bool,
-) {
-  require from.size == to.size, from.size % 2 == 0
+// Copies pairs. Reversing keeps each pair's own order, and negating only changes its second number.
+pub simd fn copy_pairs<T: Float + Ordered>(from: [T], edit to: [T], slot: Int, change: Change) {
+  require from.size == to.size, to.size % 2 == 0
 
-  size = from.size
+  size = to.size
   if size < lanes {
-    for i in 0..size / 2 {
-      source = 2 * position(i, size / 2, reverse)
-      to[2 * i] = from[source]
-      to[2 * i + 1] = signed(from[source + 1], conjugate)
+    for i in 0..size by 2 {
+      source = position(i, 2, size, change.reverse)
+      to[i] = from[source]
+      to[i + 1] = signed(from[source + 1], change.negate)
     }
 
     return
   }
 
-  for start in 0..size by lanes {
-    at = min(start, size - lanes)
-    var row = load(from, row_position(at, size, reverse))
-    if reverse { row = pairs_reversed(row) }
-    if conjugate { row = conjugated(row) }
-    store(row, edit to, at)
-  }
+  specialize(change, fixed => {
+    write_rows(
+      edit to,
+      slot,
+      2,
+      at => pairs_changed(load(from, position(at, lanes, size, fixed.reverse)), fixed),
+    )
+  })
 }
 
 pub simd fn interleave<T: Float + Ordered>(
   reals: [T],
   imaginaries: [T],
   edit pairs: [T],
-  real_change: Change,
+  slot: Int,
+  reverse_reals: Bool,
   imaginary_change: Change,
 ) {
   require imaginaries.size == reals.size, pairs.size == 2 * reals.size
@@ -72,75 +76,76 @@ pub simd fn interleave<T: Float + Ordered>(
   size = reals.size
   if size < lanes {
     for i in 0..size {
-      pairs[2 * i] = signed(reals[position(i, size, real_change.reverse)], real_change.negate)
+      pairs[2 * i] = reals[position(i, 1, size, reverse_reals)]
       pairs[2 * i + 1] =
-        signed(imaginaries[position(i, size, imaginary_change.reverse)], imaginary_change.negate)
+        signed(imaginaries[position(i, 1, size, imaginary_change.reverse)], imaginary_change.negate)
     }
 
     return
   }
 
-  for start in 0..size by lanes {
-    at = min(start, size - lanes)
-    real = changed(load(reals, row_position(at, size, real_change.reverse)), real_change)
-    imaginary =
-      changed(load(imaginaries, row_position(at, size, imaginary_change.reverse)), imaginary_change)
-    for k in 0..lanes {
-      pairs[2 * (at + k)] = real[k]
-      pairs[2 * (at + k) + 1] = imaginary[k]
-    }
-  }
+  specialize_flag(reverse_reals, reverse => specialize(imaginary_change, fixed => {
+    each_row(size, slot >> 1, 1, at => {
+      real = load(reals, position(at, lanes, size, reverse))
+      imaginary = changed(load(imaginaries, position(at, lanes, size, fixed.reverse)), Change {
+        negate: fixed.negate,
+      })
+
+      for half in 0..2 {
+        var row = [T(0); lanes]
+        for k in 0..lanes {
+          i = (half * lanes + k) / 2
+          row[k] = if k % 2 == 0 {
+            real[position(i, 1, lanes, reverse)]
+          } else {
+            imaginary[position(i, 1, lanes, fixed.reverse)]
+          }
+        }
+
+        store(row, edit pairs, 2 * at + half * lanes)
+      }
+    })
+  }))
 }
 
-pub simd fn deinterleave<T: Float + Ordered>(
+// Copies one number from each pair. `offset` says which.
+pub simd fn extract<T: Float + Ordered, offset>(
   pairs: [T],
-  edit reals: [T],
-  edit imaginaries: [T],
-  real_change: Change,
-  imaginary_change: Change,
-) {
-  require imaginaries.size == reals.size, pairs.size == 2 * reals.size
-
-  size = reals.size
-  if size < lanes {
-    for i in 0..size {
-      reals[position(i, size, real_change.reverse)] = signed(pairs[2 * i], real_change.negate)
-      imaginaries[position(i, size, imaginary_change.reverse)] =
-        signed(pairs[2 * i + 1], imaginary_change.negate)
-    }
-
-    return
-  }
-
-  // Stores that alternate between two lines take twice as long, so each block is read twice
-  // instead.
-  for first in 0..size by block_size {
-    end = min(first + block_size, size)
-    extract(pairs, 0, first, end, edit reals, real_change)
-    extract(pairs, 1, first, end, edit imaginaries, imaginary_change)
-  }
-}
-
-// Copies one number from each of the pairs from `first` up to `end`. `offset` says which.
-inline fn extract<T: Float + Ordered>(
-  pairs: [T],
-  offset: Int,
-  first: Size,
-  end: Size,
   edit line: [T],
+  slot: Int,
   change: Change,
 ) {
-  require pairs.size == 2 * line.size, lanes <= end <= line.size, 0 <= offset <= 1
+  require pairs.size == 2 * line.size, offset <= 1
 
-  for start in first..end by lanes {
-    at = min(start, end - lanes)
-    (low, high) = (load(pairs, 2 * at), load(pairs, 2 * at + lanes))
-    var row = [T(0); lanes]
-    for k in 0..lanes {
-      row[k] = if 2 * k < lanes { low[2 * k + offset] } else { high[2 * k + offset - lanes] }
+  size = line.size
+  if size < lanes {
+    for i in 0..size {
+      line[i] = signed(pairs[2 * position(i, 1, size, change.reverse) + offset], change.negate)
     }
 
-    store(changed(row, change), edit line, row_position(at, line.size, change.reverse))
+    return
+  }
+
+  specialize(change, fixed => {
+    write_rows(edit line, slot, 1, at => {
+      first = 2 * position(at, lanes, size, fixed.reverse)
+      (low, high) = (load(pairs, first), load(pairs, first + lanes))
+      var row = [T(0); lanes]
+      for k in 0..lanes {
+        i = 2 * position(k, 1, lanes, fixed.reverse) + offset
+        row[k] = if i < lanes { low[i] } else { high[i - lanes] }
+      }
+
+      changed(row, Change { negate: fixed.negate })
+    })
+  })
+}
+
+pub simd fn clear<T: Float + Ordered>(edit values: [T], slot: Int) {
+  if values.size < lanes {
+    values.fill(0)
+  } else {
+    write_rows(edit values, slot, 1, _ => [T(0); lanes])
   }
 }
 
@@ -148,6 +153,7 @@ inline fn extract<T: Float + Ordered>(
 pub simd fn lines_are_mirrored<T: Float + Ordered>(
   a: [T],
   b: [T],
+  slot: Int,
   negate: Bool,
   tolerance: T,
 ) -> Bool {
@@ -162,39 +168,97 @@ pub simd fn lines_are_mirrored<T: Float + Ordered>(
     return true
   }
 
-  var misses = [T(0); lanes]
-  for start in 0..size by lanes {
-    at = min(start, size - lanes)
-    mirror = changed(load(b, row_position(at, size, true)), Change { reverse: true, negate })
-    mark_misses(load(a, at), mirror, tolerance, edit misses)
-  }
-
-  misses.all(miss => miss == 0)
+  specialize_flag(negate, fixed => {
+    rows_are_near(a, slot, 1, tolerance, at => changed(load(b, size - lanes - at), Change {
+      reverse: true,
+      negate: fixed,
+    }))
+  })
 }
 
 // Whether `a` is near the conjugates of `b`'s pairs, taken backward.
-pub simd fn pairs_are_mirrored<T: Float + Ordered>(a: [T], b: [T], tolerance: T) -> Bool {
+pub simd fn pairs_are_mirrored<T: Float + Ordered>(
+  a: [T],
+  b: [T],
+  slot: Int,
+  tolerance: T,
+) -> Bool {
   require a.size == b.size, a.size % 2 == 0
 
   size = a.size
   if size < lanes {
-    for i in 0..size / 2 {
-      mirror = size - 2 - 2 * i
-      if not is_near(a[2 * i], b[mirror], tolerance) { return false }
-      if not is_near(a[2 * i + 1], -b[mirror + 1], tolerance) { return false }
+    for i in 0..size by 2 {
+      mirror = size - 2 - i
+      if not is_near(a[i], b[mirror], tolerance) { return false }
+      if not is_near(a[i + 1], -b[mirror + 1], tolerance) { return false }
     }
 
     return true
   }
 
+  rows_are_near(a, slot, 2, tolerance, at => pairs_changed(load(b, size - lanes - at), Change {
+    reverse: true,
+    negate: true,
+  }))
+}
+
+inline fn rows_are_near<T: Float + Ordered>(
+  a: [T],
+  slot: Int,
+  unit: Int,
+  tolerance: T,
+  other: fn(Size) -> Row<T>,
+) -> Bool {
+  require a.size >= lanes, 1 <= unit <= 2
+
+  // The marks are floats so that their lanes are as wide as the rows'.
   var misses = [T(0); lanes]
-  for start in 0..size by lanes {
-    at = min(start, size - lanes)
-    mirror = conjugated(pairs_reversed(load(b, row_position(at, size, true))))
-    mark_misses(load(a, at), mirror, tolerance, edit misses)
+  each_row(a.size, slot, unit, at => {
+    (row, other_row) = (load(a, at), other(at))
+    for k in 0..lanes {
+      misses[k] = if is_near(row[k], other_row[k], tolerance) { misses[k] } else { T(1) }
+    }
+  })
+
+  var found: u32 = 0
+  for k in 0..lanes {
+    found |= if misses[k] != 0 { u32(1) << k } else { 0 }
   }
 
-  misses.all(miss => miss == 0)
+  found == 0
+}
+
+inline fn write_rows<T: Float + Ordered>(
+  edit to: [T],
+  slot: Int,
+  unit: Int,
+  row: fn(Size) -> Row<T>,
+) {
+  require to.size >= lanes, 1 <= unit <= 2
+
+  each_row(to.size, slot, unit, at => store(row(at), edit to, at))
+}
+
+// Visits the starts of rows that cover `size` items, and are multiples of `unit`. The first and the
+// last row overlap the others, so that those can be in step with `slot`.
+inline fn each_row(size: Size, slot: Int, unit: Int, visit: fn(Size)) {
+  require size >= lanes, 1 <= unit <= 2
+
+  visit(0)
+  for at in lanes - (slot & (lanes - unit))..size - lanes by lanes { visit(at) }
+  visit(size - lanes)
+}
+
+// Has the compiler make a copy of `f` for each change, so that its loop has no branches.
+inline fn specialize(change: Change, f: fn(Change)) {
+  specialize_flag(change.reverse, reverse => specialize_flag(change.negate, negate => f(Change {
+    reverse,
+    negate,
+  })))
+}
+
+inline fn specialize_flag<R>(flag: Bool, f: fn(Bool) -> R) -> R {
+  if flag { f(true) } else { f(false) }
 }
 
 // A NaN is near nothing. The `==` is for equal infinities, whose difference is a NaN.
@@ -202,25 +266,13 @@ pub inline fn is_near<T: Float + Ordered>(a: T, b: T, tolerance: T) -> Bool {
   (a == b) | ((a - b).abs() <= tolerance)
 }
 
-// The marks are floats so that their lanes are as wide as the rows'.
-inline fn mark_misses<T: Float + Ordered>(a: Row<T>, b: Row<T>, tolerance: T, edit misses: Row<T>) {
-  for k in 0..lanes {
-    misses[k] = if is_near(a[k], b[k], tolerance) { misses[k] } else { T(1) }
-  }
-}
-
 pub inline fn signed<T: Float + Ordered>(x: T, negate: Bool) -> T {
   if negate { -x } else { x }
 }
 
-// Where item `i` is, counting from the end if `reverse` is true.
-inline fn position(i: Int, size: Size, reverse: Bool) -> Int {
-  if reverse { size - 1 - i } else { i }
-}
-
-// The same for the row that starts at `at`.
-inline fn row_position(at: Int, size: Size, reverse: Bool) -> Int {
-  if reverse { size - lanes - at } else { at }
+// Where the `count` items that start at `at` are, counting from the end if `reverse` is true.
+pub inline fn position(at: Int, count: Int, size: Size, reverse: Bool) -> Int {
+  if reverse { size - count - at } else { at }
 }
 
 inline fn load<T: Float + Ordered>(from: [T], at: Int) -> Row<T> {
@@ -234,30 +286,31 @@ inline fn load<T: Float + Ordered>(from: [T], at: Int) -> Row<T> {
 inline fn store<T: Float + Ordered>(row: Row<T>, edit to: [T], at: Int) {
   require 0 <= at <= to.size - lanes
 
+  // Stores wait for their cache lines in turn, but prefetches don't.
+  floats_per_line = if T.float_bits() == 32 { 16 } else { 8 }
+  to.prefetch(at + lines_ahead * floats_per_line)
+  if floats_per_line < lanes { to.prefetch(at + (lines_ahead + 1) * floats_per_line) }
   for k in 0..lanes { to[at + k] = row[k] }
 }
 
 inline fn changed<T: Float + Ordered>(row: Row<T>, change: Change) -> Row<T> {
   var out = row
+  for k in 0..lanes {
+    out[k] = signed(row[position(k, 1, lanes, change.reverse)], change.negate)
+  }
+
+  out
+}
+
+inline fn pairs_changed<T: Float + Ordered>(row: Row<T>, change: Change) -> Row<T> {
+  var out = row
   if change.reverse {
-    for k in 0..lanes { out[k] = row[lanes - 1 - k] }
+    for k in 0..lanes { out[k] = row[k ^ (lanes - 2)] }
   }
 
   if change.negate {
-    for k in 0..lanes { out[k] = -out[k] }
+    for k in 0..lanes { out[k] = signed(out[k], k % 2 == 1) }
   }
 
-  out
-}
-
-inline fn pairs_reversed<T: Float + Ordered>(row: Row<T>) -> Row<T> {
-  var out = row
-  for k in 0..lanes { out[k] = row[k ^ (lanes - 2)] }
-  out
-}
-
-inline fn conjugated<T: Float + Ordered>(row: Row<T>) -> Row<T> {
-  var out = row
-  for k in 0..lanes { out[k] = signed(row[k], k % 2 == 1) }
   out
 }

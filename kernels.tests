@@ -1,6 +1,9 @@
 // These sizes go from no items to past three rows, with every overlap of the last row.
 const most_items = 50
 
+// A loop's rows begin at different places, depending on its output's slot.
+fn each_slot() -> Int { each(0, 1, 2, 15, 22) }
+
 fn counting(size: Int, first: Int) -> List<F64> { List.filled_by(size, i => F64(first + i)) }
 
 fn each_change() -> Change {
@@ -20,7 +23,7 @@ test "a line is copied" {
   line = counting(each(0..=most_items), 1)
   change = each_change()
   var out = List.filled(line.size, 0.0)
-  copy_line(line, edit out, change)
+  copy_line(line, edit out, each_slot(), change)
   expect out == plain_change(line, change)
 }
 
@@ -29,22 +32,60 @@ test "pairs are copied" {
   change = each_change()
   (reals, imaginaries) = (counting(size, 1), counting(size, 101))
   var out = List.filled(2 * size, 0.0)
-  copy_pairs(plain_pairs(reals, imaginaries), edit out, change.reverse, change.negate)
+  copy_pairs(plain_pairs(reals, imaginaries), edit out, each_slot(), change)
   expect out == plain_pairs(
     plain_change(reals, Change { reverse: change.reverse }),
     plain_change(imaginaries, change),
   )
 }
 
-test "lines are interleaved, and come apart again" {
-  size = each(0, block_size - 20, 2 * block_size - 20) + each(0..=most_items)
-  (real_change, imaginary_change) = (each_change(), each_change())
+test "lines are interleaved" {
+  size = each(0..=most_items)
+  (reverse_reals, imaginary_change) = (each(false, true), each_change())
   (reals, imaginaries) = (counting(size, 1), counting(size, 101))
-  var pairs = List.filled(2 * size, 0.0), lines = List.filled(2 * size, 0.0)
-  interleave(reals, imaginaries, edit pairs, real_change, imaginary_change)
-  expect pairs
-    == plain_pairs(plain_change(reals, real_change), plain_change(imaginaries, imaginary_change))
+  var pairs = List.filled(2 * size, 0.0)
+  interleave(reals, imaginaries, edit pairs, each_slot(), reverse_reals, imaginary_change)
+  expect pairs == plain_pairs(
+    plain_change(reals, Change { reverse: reverse_reals }),
+    plain_change(imaginaries, imaginary_change),
+  )
+}
 
-  deinterleave(pairs, edit lines[..size], edit lines[size..], real_change, imaginary_change)
-  expect lines == reals + imaginaries
+test "pairs come apart" {
+  size = each(0, 236, 492) + each(0..=most_items)
+  (slot, change) = (each_slot(), each_change())
+  (reals, imaginaries) = (counting(size, 1), counting(size, 1001))
+  pairs = plain_pairs(reals, imaginaries)
+  var out = List.filled(size, 0.0)
+  extract<F64, 0>(pairs, edit out, slot, change)
+  expect out == plain_change(reals, change)
+  extract<F64, 1>(pairs, edit out, slot, change)
+  expect out == plain_change(imaginaries, change)
+}
+
+test "a line is cleared" {
+  var line = counting(each(0..=most_items), 1)
+  clear(edit line, each_slot())
+  expect line.all(x => x.bits() == 0)
+}
+
+test "a miss is found wherever it is" {
+  (size, slot) = (each(0..=most_items), each_slot())
+  line = counting(size, 1)
+  pairs = plain_pairs(line, line)
+  var line_mirror = line.reversed()
+  var pairs_mirror = plain_pairs(line_mirror, line_mirror.map(x => -x))
+  expect lines_are_mirrored(line, line_mirror, slot, false, 0.0)
+  expect pairs_are_mirrored(pairs, pairs_mirror, slot, 0.0)
+  for i in 0..size {
+    line_mirror[i] += 0.5
+    expect not lines_are_mirrored(line, line_mirror, slot, false, 0.25)
+    line_mirror[i] -= 0.5
+  }
+
+  for i in 0..2 * size {
+    pairs_mirror[i] += 0.5
+    expect not pairs_are_mirrored(pairs, pairs_mirror, slot, 0.25)
+    pairs_mirror[i] -= 0.5
+  }
 }

@@ -8,7 +8,7 @@
 // limit is the longest whose floats a list can hold.
 pub type Length = Int where 1 <= it <= 1 << 47
 
-// Which bins a layout stores, and in what order.
+// Which bins a layout stores, and in what order. `is_half` relies on the half layouts being last.
 pub type Bins =
   | full      // DC, the positive frequencies, and then the negative ones, as a DFT numbers them.
   | centered  // From the lowest frequency to the highest, with Nyquist first.
@@ -45,15 +45,11 @@ pub fn Layout.all() -> List<Layout> {
 }
 
 // Whether the layout leaves out the negative frequencies, and so only suits a real signal.
-pub fn Layout.is_half(self) -> Bool { @bins is :half | :half_compact | :half_tucked }
+pub inline fn Layout.is_half(self) -> Bool { Int(@bins) >= Int(Bins.half) }
 
 // The number of floats in a spectrum of this layout.
-pub fn Layout.size(self, length: Length) -> Size {
-  match @bins {
-    :full | :centered | :centered_nyquist_last => 2 * length
-    :half => 2 * (length / 2 + 1)
-    :half_compact | :half_tucked => length
-  }
+pub inline fn Layout.size(self, length: Length) -> Size {
+  if not @is_half() { 2 * length } else if @bins is :half { 2 * (length / 2 + 1) } else { length }
 }
 
 // Returns the index of one part of a bin, or none if the layout leaves it out.

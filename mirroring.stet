@@ -40,15 +40,9 @@ inline fn are_inner_bins_mirrored<T: Float + Ordered>(
   places: Places,
   tolerance: T,
 ) -> Bool {
-  count = places.inner_count()
-  if places.layout.is_half() or count == 0 { return true }
+  if places.layout.is_half() or places.highest() < 2 { return true }
 
-  runs.are_mirrored(
-    values,
-    runs.locate(places, 1, count, false),
-    runs.locate(places, 1, count, true),
-    tolerance,
-  )
+  runs.are_mirrored(values, places.run(false), places.run(true), tolerance)
 }
 
 inline fn is_real<T: Float + Ordered>(values: [T], bin: Slots, tolerance: T) -> Bool {

@@ -11,6 +11,9 @@ import ./layouts { Bins, Layout, Length, Part, Parts }
 // Where a bin's two numbers are. `imaginary` means nothing if the layout leaves that number out.
 pub data Slots { real: Int, imaginary: Int, has_imaginary: Bool }
 
+// Where some neighboring bins are. The starts are the lowest slots that each part uses.
+pub data Run { parts: Parts, count: Frequency, real_start: Int, imaginary_start: Int }
+
 pub type Frequency = Int where 0 <= it <= 1 << 46
 
 // Where a layout keeps the numbers of a spectrum of one length. A half layout's negative
@@ -28,10 +31,6 @@ pub inline fn Places.new(layout: Layout, length: Length) -> Places {
 pub inline fn Places.highest(self) -> Frequency { @length >> 1 }
 pub inline fn Places.is_odd(self) -> Bool { @length & 1 == 1 }
 
-// The number of frequencies between DC and the highest one. Every layout keeps these *inner* bins
-// evenly spaced, and likewise their negatives. The rest are *end* bins.
-pub inline fn Places.inner_count(self) -> Frequency { max(@highest() - 1, 0) }
-
 pub inline fn Places.dc(self) -> Slots { @formulas.dc.slots(@highest()) }
 
 // The highest frequency or its negative, which at an even length are one bin.
@@ -41,13 +40,19 @@ pub inline fn Places.end(self, is_negative: Bool) -> Slots {
   @formulas.ends[Int(is_negative)].slots(@highest())
 }
 
-// An inner frequency or its negative.
-pub inline fn Places.inner(self, frequency: Frequency, is_negative: Bool) -> Slots {
-  side = @formulas.sides[Int(is_negative)]
-  Slots {
-    real: side.origin.real.slot(@highest()) + frequency * side.real_step,
-    imaginary: side.origin.imaginary.slot(@highest()) + frequency * side.imaginary_step,
-    has_imaginary: true,
+// The frequencies between DC and the highest one, or their negatives. Every layout keeps these
+// *inner* bins in order.
+pub inline fn Places.run(self, is_negative: Bool) -> Run {
+  if @highest() < 2 {
+    return Run { parts: @layout.parts, count: 0, real_start: 0, imaginary_start: 0 }
+  }
+
+  starts = @formulas.run_starts[Int(is_negative)].slots(@highest())
+  Run {
+    parts: @layout.parts,
+    count: @highest() - 1,
+    real_start: starts.real,
+    imaginary_start: starts.imaginary,
   }
 }
 
@@ -55,7 +60,21 @@ pub inline fn Places.inner(self, frequency: Frequency, is_negative: Bool) -> Slo
 pub inline fn Places.bin(self, frequency: Frequency, is_negative: Bool) -> Slots {
   require 1 <= frequency <= @highest()
 
-  if frequency == @highest() { @end(is_negative) } else { @inner(frequency, is_negative) }
+  if frequency == @highest() { return @end(is_negative) }
+
+  run = @run(is_negative)
+  index = if is_negative and not @layout.is_half() { run.count - frequency } else { frequency - 1 }
+  (real, imaginary) = match run.parts {
+    :interleaved => (2 * index, 2 * index)
+    :split => (index, index)
+    :split_reversed => (index, run.count - 1 - index)
+  }
+
+  Slots {
+    real: run.real_start + real,
+    imaginary: run.imaginary_start + imaginary,
+    has_imaginary: true,
+  }
 }
 
 // Reads a bin's real and imaginary parts. Only an imaginary zero is ever left out.
@@ -82,12 +101,8 @@ inline fn BinFormula.slots(self, highest: Frequency) -> Slots {
   }
 }
 
-// The positive inner bins, or the negative ones. `origin` is where DC would be if it were in step
-// with them.
-type Side { origin: BinFormula, real_step: i8, imaginary_step: i8 }
-
 // In each array, the positive one is first.
-type Formulas { dc: BinFormula, ends: [BinFormula; 2], sides: [Side; 2] }
+type Formulas { dc: BinFormula, ends: [BinFormula; 2], run_starts: [BinFormula; 2] }
 
 // It's indexed by bins, by parts, and by whether the length is odd.
 const all_formulas: [[[Formulas; 2]; 3]; 6] = arrays.map(Bins.all, bins => {
@@ -96,7 +111,7 @@ const all_formulas: [[[Formulas; 2]; 3]; 6] = arrays.map(Bins.all, bins => {
   })
 })
 
-// The table is measured at lengths that have at least two inner bins on each side.
+// The table is measured at lengths that have inner bins.
 const sample_highest = 3
 
 fn formulas_of(layout: Layout, odd: Int) -> Formulas {
@@ -105,19 +120,12 @@ fn formulas_of(layout: Layout, odd: Int) -> Formulas {
     ends: arrays.map([1, -1], direction => {
       fit((highest, part) => slot_of(layout, 2 * highest + odd, direction * highest, part))
     }),
-    sides: arrays.map([1, -1], direction => side_of(layout, odd, direction)),
+    run_starts: arrays.map([1, -1], direction => fit((highest, part) => {
+      first = try slot_of(layout, 2 * highest + odd, direction, part)
+      last = try slot_of(layout, 2 * highest + odd, direction * (highest - 1), part)
+      min(first, last)
+    })),
   }
-}
-
-fn side_of(layout: Layout, odd: Int, direction: Int) -> Side {
-  first = fit((highest, part) => slot_of(layout, 2 * highest + odd, direction, part))
-  second = fit((highest, part) => slot_of(layout, 2 * highest + odd, 2 * direction, part))
-  var origin = first
-  real_step = second.real.offset - first.real.offset
-  imaginary_step = second.imaginary.offset - first.imaginary.offset
-  origin.real.offset -= real_step
-  origin.imaginary.offset -= imaginary_step
-  Side { origin, real_step, imaginary_step }
 }
 
 fn slot_of(layout: Layout, length: Length, frequency: Int, part: Part) -> Int? {

@@ -1,6 +1,5 @@
 // Pads and trims a spectrum at its highest frequencies.
 
-import ./kernels { Change }
 import ./places { Places }
 import ./runs
 
@@ -13,9 +12,11 @@ pub inline fn resize<T: Float + Ordered>(input: [T], from: Places, edit output: 
 
   (real, imaginary) = from.dc().get(input)
   to.dc().set(edit output, real, imaginary)
+  if to.length == 1 { return }
+
   resize_side(input, from, edit output, to, is_negative: false)
   if not to.layout.is_half() { resize_side(input, from, edit output, to, is_negative: true) }
-  if from.length > 1 and to.length > 1 { resize_highest(input, from, edit output, to) }
+  if from.length > 1 { resize_highest(input, from, edit output, to) }
 }
 
 // Copies the positive or the negative inner bins that both lengths have, and zeroes those above.
@@ -26,19 +27,8 @@ inline fn resize_side<T: Float + Ordered>(
   to: Places,
   is_negative: Bool,
 ) {
-  kept = min(from.inner_count(), to.inner_count())
-  if kept > 0 {
-    runs.transfer(
-      input,
-      runs.locate(from, 1, kept, is_negative),
-      edit output,
-      runs.locate(to, 1, kept, is_negative),
-      Change {},
-    )
-  }
-
-  if kept < to.inner_count() {
-    runs.clear(edit output, runs.locate(to, kept + 1, to.inner_count(), is_negative))
+  if to.highest() > 1 {
+    runs.resize(input, from.run(is_negative), edit output, to.run(is_negative), is_negative)
   }
 
   if to.length > from.length { to.end(is_negative).set(edit output, T(0), T(0)) }

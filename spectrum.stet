@@ -178,7 +178,7 @@ pub fn identify<T: Float + Ordered>(
   }
 }
 
-fn check_input<T: Float + Ordered>(input: [T], layout: Layout, length: Length, tolerance: T)
+inline fn check_input<T: Float + Ordered>(input: [T], layout: Layout, length: Length, tolerance: T)
     fails Problem {
   expected = layout.size(length)
   if input.size != expected {
@@ -188,7 +188,7 @@ fn check_input<T: Float + Ordered>(input: [T], layout: Layout, length: Length, t
   check_tolerance(tolerance)
 }
 
-fn check_output<T>(output: [T], layout: Layout, length: Length) fails Problem {
+inline fn check_output<T>(output: [T], layout: Layout, length: Length) fails Problem {
   expected = layout.size(length)
   if output.size != expected {
     fail :wrong_output_size(Sizes { expected, actual: output.size })
@@ -201,6 +201,6 @@ inline fn check_mirror<T: Float + Ordered>(input: [T], places: Places, tolerance
   }
 }
 
-fn check_tolerance<T: Float + Ordered>(tolerance: T) fails Problem {
+inline fn check_tolerance<T: Float + Ordered>(tolerance: T) fails Problem {
   if tolerance.is_nan() or tolerance < 0 { fail :bad_tolerance }
 }

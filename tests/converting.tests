@@ -47,6 +47,19 @@ test "every pair of layouts agrees with the plain version, in F64" {
   agrees_with_plain<F64>(each(Layout.all()), each(samples.lengths))
 }
 
+test "pairs that are taken apart in several blocks agree with the plain version" {
+  from = Layout { bins: each(:full, :half) }
+  to = Layout {
+    bins: :centered,
+    parts: each(:split, :split_reversed),
+    sign: each(:negative, :positive),
+  }
+
+  length = each(2050, 2052, 2091, 4101)
+  input = samples.distinct<F32>(from, length)
+  expect convert(input, from, to, length) == plain.convert(input, from, to, length)
+}
+
 test "any floats convert as in the plain version" (
   from: Layout,
   to: Layout,

@@ -2,6 +2,7 @@
 
 import ./kernels { Change, signed }
 import ./layouts { Layout }
+import ./pacing { Pace }
 import ./places { Places }
 import ./runs
 
@@ -11,7 +12,13 @@ pub inline fn folds(from: Layout, to: Layout) -> Bool {
 }
 
 // Fills every slot of the output. If that folds the spectrum, the caller has to check it first.
-pub inline fn convert<T: Float + Ordered>(input: [T], from: Places, edit output: [T], to: Places) {
+pub inline fn convert<T: Float + Ordered>(
+  input: [T],
+  from: Places,
+  edit output: [T],
+  to: Places,
+  pace: any Pace,
+) {
   require from.length == to.length
 
   (real, imaginary) = from.dc().get(input)
@@ -21,16 +28,22 @@ pub inline fn convert<T: Float + Ordered>(input: [T], from: Places, edit output:
   // Changing the sign swaps each frequency with its negative.
   swaps = from.layout.sign != to.layout.sign
   if from.layout.is_half() {
-    convert_side(input, from, false, edit output, to, false, Change { negate: swaps })
+    convert_side(input, from, false, edit output, to, false, Change { negate: swaps }, pace)
     if to.layout.is_half() { return }
-    convert_side(input, from, false, edit output, to, true, Change {
-      reverse: true,
-      negate: not swaps,
-    })
+    convert_side(
+      input,
+      from,
+      false,
+      edit output,
+      to,
+      true,
+      Change { reverse: true, negate: not swaps },
+      pace,
+    )
   } else {
-    convert_side(input, from, swaps, edit output, to, false, Change { reverse: swaps })
+    convert_side(input, from, swaps, edit output, to, false, Change { reverse: swaps }, pace)
     if to.layout.is_half() { return }
-    convert_side(input, from, not swaps, edit output, to, true, Change { reverse: swaps })
+    convert_side(input, from, not swaps, edit output, to, true, Change { reverse: swaps }, pace)
   }
 }
 
@@ -43,6 +56,7 @@ inline fn convert_side<T: Float + Ordered>(
   to: Places,
   writes_negative: Bool,
   change: Change,
+  pace: any Pace,
 ) {
   // Nyquist is its own mirror, so it's never conjugated, and it's filled with the positive side.
   if from.is_odd() or not writes_negative {
@@ -51,6 +65,13 @@ inline fn convert_side<T: Float + Ordered>(
   }
 
   if from.highest() > 1 {
-    runs.transfer(input, from.run(reads_negative), edit output, to.run(writes_negative), change)
+    runs.transfer(
+      input,
+      from.run(reads_negative),
+      edit output,
+      to.run(writes_negative),
+      change,
+      pace,
+    )
   }
 }

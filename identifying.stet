@@ -3,6 +3,7 @@
 import math { tau }
 import ./converting
 import ./layouts { Layout, Length }
+import ./pacing { AtOnce }
 import ./places { Places }
 
 // A layout that fits, and how many times larger the routine's numbers are than an unscaled DFT's.
@@ -59,7 +60,13 @@ pub fn matches<T: Float + Ordered>(observed: [T], length: Length, tolerance: F64
     gain = F64(observed[dc_slot]) / peak
     if gain <= 0.0 or not gain.is_finite() { continue }
 
-    converting.convert(known, Places(known_layout, length), edit expected, Places(layout, length))
+    converting.convert(
+      known,
+      Places(known_layout, length),
+      edit expected,
+      Places(layout, length),
+      AtOnce {},
+    )
     if fits(observed, gain, expected, tolerance * peak) { found.push(Match { layout, gain }) }
   }
 

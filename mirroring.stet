@@ -1,6 +1,7 @@
 // Decides whether a spectrum is mirrored, as a real signal's is.
 
 import ./kernels { is_near }
+import ./pacing { Pace }
 import ./places { Frequency, Places, Slots }
 import ./runs
 
@@ -10,12 +11,13 @@ pub inline fn first_unmirrored_bin<T: Float + Ordered>(
   values: [T],
   places: Places,
   tolerance: T,
+  pace: any Pace,
 ) -> Size? {
   if not is_real(values, places.dc(), tolerance) { return 0 }
   if places.length == 1 { return none }
 
   // The vector loop only says whether all is well, so a refusal takes a second, slower look.
-  if not are_inner_bins_mirrored(values, places, tolerance) {
+  if not are_inner_bins_mirrored(values, places, tolerance, pace) {
     for frequency in 1..places.highest() {
       if not is_mirrored(values, places, frequency, tolerance) { return frequency }
     }
@@ -39,10 +41,11 @@ inline fn are_inner_bins_mirrored<T: Float + Ordered>(
   values: [T],
   places: Places,
   tolerance: T,
+  pace: any Pace,
 ) -> Bool {
   if places.layout.is_half() or places.highest() < 2 { return true }
 
-  runs.are_mirrored(values, places.run(false), places.run(true), tolerance)
+  runs.are_mirrored(values, places.run(false), places.run(true), tolerance, pace)
 }
 
 inline fn is_real<T: Float + Ordered>(values: [T], bin: Slots, tolerance: T) -> Bool {

@@ -1,10 +1,18 @@
 // Pads and trims a spectrum at its highest frequencies.
 
+import ./pacing { Pace }
 import ./places { Places }
 import ./runs
 
-// Fills every slot of the output.
-pub inline fn resize<T: Float + Ordered>(input: [T], from: Places, edit output: [T], to: Places) {
+// Fills every slot of the output. If that `is_zeroed`, the padding is left as it is.
+pub inline fn resize<T: Float + Ordered>(
+  input: [T],
+  from: Places,
+  edit output: [T],
+  to: Places,
+  is_zeroed: Bool,
+  pace: any Pace,
+) {
   if to.length == from.length {
     output.copy_from(input)
     return
@@ -14,8 +22,11 @@ pub inline fn resize<T: Float + Ordered>(input: [T], from: Places, edit output: 
   to.dc().set(edit output, real, imaginary)
   if to.length == 1 { return }
 
-  resize_side(input, from, edit output, to, is_negative: false)
-  if not to.layout.is_half() { resize_side(input, from, edit output, to, is_negative: true) }
+  resize_side(input, from, edit output, to, false, is_zeroed, pace)
+  if not to.layout.is_half() {
+    resize_side(input, from, edit output, to, true, is_zeroed, pace)
+  }
+
   if from.length > 1 { resize_highest(input, from, edit output, to) }
 }
 
@@ -26,9 +37,19 @@ inline fn resize_side<T: Float + Ordered>(
   edit output: [T],
   to: Places,
   is_negative: Bool,
+  is_zeroed: Bool,
+  pace: any Pace,
 ) {
   if to.highest() > 1 {
-    runs.resize(input, from.run(is_negative), edit output, to.run(is_negative), is_negative)
+    runs.resize(
+      input,
+      from.run(is_negative),
+      edit output,
+      to.run(is_negative),
+      is_negative,
+      is_zeroed,
+      pace,
+    )
   }
 
   if to.length > from.length { to.end(is_negative).set(edit output, T(0), T(0)) }

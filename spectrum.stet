@@ -6,6 +6,7 @@ import ./converting
 import ./identifying
 import ./layouts
 import ./mirroring
+import ./pacing { AtOnce, Pace, Threaded }
 import ./places { Places }
 import ./resizing
 
@@ -51,6 +52,8 @@ Problem is Shown {
 //
 // If `to` leaves out numbers that `from` stores, the spectrum has to pass `check_mirrored`. The
 // numbers that are kept are copied as they are, and not averaged with their mirrors.
+//
+// A large spectrum is converted on several threads.
 pub fn convert<T: Float + Ordered>(
   input: [T],
   from: Layout,
@@ -60,11 +63,12 @@ pub fn convert<T: Float + Ordered>(
 ) -> List<T> fails Problem {
   check_input(input, from, length, tolerance)  // A wrong length mustn't get as far as allocating.
   var output = List.filled(to.size(length), T(0))
-  convert_into(input, from, edit output, to, length, tolerance)
+  check_and_convert(input, from, edit output, to, length, tolerance, Threaded {})
   output
 }
 
-// Like `convert`, but fills a buffer of `to.size(length)` floats, and doesn't allocate.
+// Like `convert`, but fills a buffer of `to.size(length)` floats. It doesn't allocate, or use other
+// threads.
 pub fn convert_into<T: Float + Ordered>(
   input: [T],
   from: Layout,
@@ -82,9 +86,7 @@ pub fn convert_into<T: Float + Ordered>(
 
   check_input(input, from, length, tolerance)
   check_output(output, to, length)
-  source = Places(from, length)
-  if converting.folds(from, to) { check_mirror(input, source, tolerance) }
-  converting.convert(input, source, edit output, Places(to, length))
+  check_and_convert(input, from, edit output, to, length, tolerance, AtOnce {})
 }
 
 // Returns the spectrum padded with zeros or trimmed to `new_length`, in the same layout. Both
@@ -96,6 +98,8 @@ pub fn convert_into<T: Float + Ordered>(
 // The tolerance only matters when a half layout of even length is padded. That can't keep an
 // imaginary part at Nyquist, or the last bit of a value whose half underflows. The call fails if it
 // would lose more than the tolerance.
+//
+// A large spectrum is copied on several threads.
 pub fn resize<T: Float + Ordered>(
   input: [T],
   layout: Layout,
@@ -104,12 +108,22 @@ pub fn resize<T: Float + Ordered>(
   tolerance: T = 0,
 ) -> List<T> fails Problem {
   check_input(input, layout, length, tolerance)
+  source = Places(layout, length)
+  check_nyquist(input, source, new_length, tolerance)
   var output = List.filled(layout.size(new_length), T(0))
-  resize_into(input, layout, length, edit output, new_length, tolerance)
+  resizing.resize(
+    input,
+    source,
+    edit output,
+    Places(layout, new_length),
+    is_zeroed: true,
+    pace: Threaded {},
+  )
   output
 }
 
-// Like `resize`, but fills a buffer of `layout.size(new_length)` floats, and doesn't allocate.
+// Like `resize`, but fills a buffer of `layout.size(new_length)` floats. It doesn't allocate, or
+// use other threads.
 pub fn resize_into<T: Float + Ordered>(
   input: [T],
   layout: Layout,
@@ -131,15 +145,15 @@ pub fn resize_into<T: Float + Ordered>(
   check_input(input, layout, length, tolerance)
   check_output(output, layout, new_length)
   source = Places(layout, length)
-  if layout.is_half() and length % 2 == 0 and new_length > length {
-    if not mirroring.is_highest_mirrored(input, source, tolerance) {
-      fail :not_mirrored(length / 2)
-    }
-
-    if resizing.halving_loss(input, source) > tolerance { fail :nyquist_too_small }
-  }
-
-  resizing.resize(input, source, edit output, Places(layout, new_length))
+  check_nyquist(input, source, new_length, tolerance)
+  resizing.resize(
+    input,
+    source,
+    edit output,
+    Places(layout, new_length),
+    is_zeroed: false,
+    pace: AtOnce {},
+  )
 }
 
 // Fails unless the spectrum could be a real signal's. Each negative frequency has to be the
@@ -152,7 +166,7 @@ pub fn check_mirrored<T: Float + Ordered>(
   tolerance: T = 0,
 ) fails Problem {
   check_input(input, layout, length, tolerance)
-  check_mirror(input, Places(layout, length), tolerance)
+  check_mirror(input, Places(layout, length), tolerance, AtOnce {})
 }
 
 // Returns the real signal that `identify` knows. For a complex routine, add imaginary parts of
@@ -178,6 +192,20 @@ pub fn identify<T: Float + Ordered>(
   }
 }
 
+inline fn check_and_convert<T: Float + Ordered>(
+  input: [T],
+  from: Layout,
+  edit output: [T],
+  to: Layout,
+  length: Length,
+  tolerance: T,
+  pace: any Pace,
+) fails Problem {
+  source = Places(from, length)
+  if converting.folds(from, to) { check_mirror(input, source, tolerance, pace) }
+  converting.convert(input, source, edit output, Places(to, length), pace)
+}
+
 inline fn check_input<T: Float + Ordered>(input: [T], layout: Layout, length: Length, tolerance: T)
     fails Problem {
   expected = layout.size(length)
@@ -195,10 +223,26 @@ inline fn check_output<T>(output: [T], layout: Layout, length: Length) fails Pro
   }
 }
 
-inline fn check_mirror<T: Float + Ordered>(input: [T], places: Places, tolerance: T) fails Problem {
-  if mirroring.first_unmirrored_bin(input, places, tolerance) is some(bin) {
+inline fn check_mirror<T: Float + Ordered>(input: [T], places: Places, tolerance: T, pace: any Pace)
+    fails Problem {
+  if mirroring.first_unmirrored_bin(input, places, tolerance, pace) is some(bin) {
     fail :not_mirrored(bin)
   }
+}
+
+// Fails if padding a half layout would lose more of its Nyquist value than the tolerance.
+inline fn check_nyquist<T: Float + Ordered>(
+  input: [T],
+  places: Places,
+  new_length: Length,
+  tolerance: T,
+) fails Problem {
+  if not places.layout.is_half() or places.is_odd() or new_length <= places.length { return }
+  if not mirroring.is_highest_mirrored(input, places, tolerance) {
+    fail :not_mirrored(places.highest())
+  }
+
+  if resizing.halving_loss(input, places) > tolerance { fail :nyquist_too_small }
 }
 
 inline fn check_tolerance<T: Float + Ordered>(tolerance: T) fails Problem {

@@ -2,7 +2,7 @@
 // time. test/built.sh runs this.
 
 import random
-import spectrum { Layout, Length }
+import spectrum { Layout, Length, Parts }
 import ./plain
 
 data Mismatch { what: Text }
@@ -61,6 +61,16 @@ fn main() {
         check_calls<F32>(from, to, length)
         check_calls<F64>(from, to, length)
       }
+    }
+  }
+
+  // These are long enough to run on several threads.
+  for from_parts in Parts.all {
+    for to_parts in Parts.all {
+      whole = Layout { bins: :full, parts: from_parts }
+      half = Layout { bins: :half_compact, parts: to_parts, sign: :positive }
+      check_calls<F32>(whole, half, 300_001)
+      check_calls<F64>(half, whole, 300_000)
     }
   }
 

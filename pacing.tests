@@ -1,0 +1,53 @@
+// A real piece is too large for these tests, so they cut small spectra into small pieces.
+import ./converting
+import ./layouts { Layout }
+import ./mirroring
+import ./places { Places }
+import ./resizing
+import ./tests/plain
+import ./tests/samples
+
+data SmallPieces { size: PieceSize }
+
+SmallPieces is Pace {
+  may_use_threads = true
+  fn piece_size(self) -> PieceSize { @size }
+}
+
+// Pieces of one pair, and of a little over a row and two rows. The largest only cuts up pairs.
+fn each_pace() -> SmallPieces { SmallPieces { size: each(2, 18, 34) } }
+
+test "converting in pieces agrees with the plain version" {
+  (from, length, pace) = (each(Layout.all()), each(112, 113), each_pace())
+  input = samples.distinct<F32>(from, length)
+  mirrored = plain.store(samples.mirrored<F32>(length), from)
+  for to in Layout.all() {
+    source = if converting.folds(from, to) { mirrored } else { input }
+    var output = samples.unwritten<F32>(to, length)
+    converting.convert(source, Places(from, length), edit output, Places(to, length), pace)
+    expect output == plain.convert(source, from, to, length)
+  }
+}
+
+test "resizing in pieces agrees with the plain version" {
+  (layout, length, new_length) = (each(Layout.all()), each(112, 113), each(107, 108, 225, 226))
+  input = plain.store(samples.mirrored<F64>(length), layout)
+  var output = List.filled(layout.size(new_length), 0.0)
+  (from, to) = (Places(layout, length), Places(layout, new_length))
+  resizing.resize(input, from, edit output, to, is_zeroed: true, pace: each_pace())
+  expect output == plain.resize(input, layout, length, new_length)
+}
+
+test "checking in pieces finds a miss in any of them" {
+  (layout, length, pace) = (each(samples.whole_layouts()), each(112, 113), each_pace())
+  places = Places(layout, length)
+  var values = plain.store(samples.mirrored<F64>(length), layout)
+  expect mirroring.first_unmirrored_bin(values, places, 0.0, pace) is none
+  for slot, label in plain.labels(layout, length) {
+    if label.part is :real and (2 * label.bin) % length == 0 { continue }
+    values[slot] += 1.0
+    expect mirroring.first_unmirrored_bin(values, places, 0.5, pace)
+      == min(label.bin, length - label.bin)
+    values[slot] -= 1.0
+  }
+}

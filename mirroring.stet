@@ -49,7 +49,8 @@ inline fn are_inner_bins_mirrored<T: Float + Ordered>(
 }
 
 inline fn is_real<T: Float + Ordered>(values: [T], bin: Slots, tolerance: T) -> Bool {
-  not bin.has_imaginary or values[bin.imaginary].abs() <= tolerance
+  slot = bin.imaginary else return true
+  values[slot].abs() <= tolerance
 }
 
 inline fn is_mirrored<T: Float + Ordered>(

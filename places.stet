@@ -8,8 +8,8 @@
 import arrays
 import ./layouts { Bins, Layout, Length, Part, Parts }
 
-// Where a bin's two numbers are. `imaginary` means nothing if the layout leaves that number out.
-pub data Slots { real: Int, imaginary: Int, has_imaginary: Bool }
+// Where a bin's two numbers are. A layout may leave out an imaginary part that's always zero.
+pub data Slots { real: Int, imaginary: Int? }
 
 // Where some neighboring bins are. The starts are the lowest slots that each part uses.
 pub data Run { parts: Parts, count: Frequency, real_start: Int, imaginary_start: Int }
@@ -47,12 +47,12 @@ pub inline fn Places.run(self, is_negative: Bool) -> Run {
     return Run { parts: @layout.parts, count: 0, real_start: 0, imaginary_start: 0 }
   }
 
-  starts = @formulas.run_starts[Int(is_negative)].slots(@highest())
+  starts = @formulas.run_starts[Int(is_negative)]
   Run {
     parts: @layout.parts,
     count: @highest() - 1,
-    real_start: starts.real,
-    imaginary_start: starts.imaginary,
+    real_start: starts.real.slot(@highest()),
+    imaginary_start: starts.imaginary.slot(@highest()),
   }
 }
 
@@ -70,21 +70,17 @@ pub inline fn Places.bin(self, frequency: Frequency, is_negative: Bool) -> Slots
     :split_reversed => (index, run.count - 1 - index)
   }
 
-  Slots {
-    real: run.real_start + real,
-    imaginary: run.imaginary_start + imaginary,
-    has_imaginary: true,
-  }
+  Slots { real: run.real_start + real, imaginary: run.imaginary_start + imaginary }
 }
 
-// Reads a bin's real and imaginary parts. Only an imaginary zero is ever left out.
+// Reads a bin's real and imaginary parts.
 pub inline fn Slots.get<T: Float + Ordered>(self, values: [T]) -> (T, T) {
-  (values[@real], if @has_imaginary { values[@imaginary] } else { 0 })
+  (values[@real], if @imaginary is some(slot) { values[slot] } else { 0 })
 }
 
 pub inline fn Slots.set<T: Float + Ordered>(self, edit values: [T], real: T, imaginary: T) {
   values[@real] = real
-  if @has_imaginary { values[@imaginary] = imaginary }
+  if @imaginary is some(slot) { values[slot] = imaginary }
 }
 
 type Formula { factor: i8 = 0, offset: i8 = 0 }
@@ -96,8 +92,7 @@ type BinFormula { real: Formula, imaginary: Formula, has_imaginary: Bool }
 inline fn BinFormula.slots(self, highest: Frequency) -> Slots {
   Slots {
     real: @real.slot(highest),
-    imaginary: @imaginary.slot(highest),
-    has_imaginary: @has_imaginary,
+    imaginary: if @has_imaginary { @imaginary.slot(highest) } else { none },
   }
 }
 

@@ -1,7 +1,6 @@
 fn expect_slots(slots: Slots, layout: Layout, length: Length, bin: Size) {
   expect layout.slot(length, bin, :real) == slots.real
-  expect layout.slot(length, bin, :imaginary)
-    == (if slots.has_imaginary { slots.imaginary } else { none })
+  expect layout.slot(length, bin, :imaginary) == slots.imaginary
 }
 
 test "the table finds the same slots as the layout, up to the longest length" {

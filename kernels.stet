@@ -16,6 +16,8 @@ type Row<T> = [T; lanes]
 // What to do to a line on the way.
 pub data Change { reverse: Bool = false, negate: Bool = false }
 
+pub data Changes { real: Change, imaginary: Change }
+
 pub simd fn copy_line<T: Float + Ordered>(from: [T], edit to: [T], slot: Int, change: Change) {
   require from.size == to.size
 
@@ -273,6 +275,12 @@ pub inline fn signed<T: Float + Ordered>(x: T, negate: Bool) -> T {
 // Where the `count` items that start at `at` are, counting from the end if `reverse` is true.
 pub inline fn position(at: Int, count: Int, size: Size, reverse: Bool) -> Int {
   if reverse { size - count - at } else { at }
+}
+
+// The `size` items that start at `at`, counting from the end if `reverse` is true.
+pub inline fn part_of<T>(line: [T], at: Int, size: Size, reverse: Bool) -> [T] {
+  start = position(at, size, line.size, reverse)
+  line[start..start + size]
 }
 
 inline fn load<T: Float + Ordered>(from: [T], at: Int) -> Row<T> {

@@ -1,49 +1,144 @@
-// Decides whether a loop runs all at once, or in pieces on several threads.
-//
-// Each pace is a type, so a call that's promised not to allocate contains no code for threads.
+// Runs the vector loops on the caller's thread. threading.stet has the other way to run them.
 
-import parallel
+import ./kernels { Change, Changes, position }
+import ./places { Run, imaginaries_of, pairs_of, reals_of }
 
-// A piece's size is in floats, and is even so that no pair is cut.
-pub type PieceSize = Size where it > 0 and it % 2 == 0
-
+// A way to run each of the vector loops. It's a trait so that the calls which never use threads
+// can be proved not to allocate, and don't link the threads' runtime into a program.
 pub trait Pace {
-  const may_use_threads: Bool
-  piece_size(self) -> PieceSize { 1 << 15 }
+  copy_line<T: Float + Ordered>(self, from: [T], edit to: [T], slot: Int, change: Change)
+  copy_pairs<T: Float + Ordered>(self, pairs: [T], edit output: [T], to: Run, change: Change)
+
+  interleave<T: Float + Ordered>(
+    self,
+    input: [T],
+    from: Run,
+    edit output: [T],
+    to: Run,
+    changes: Changes,
+  )
+
+  deinterleave<T: Float + Ordered>(self, pairs: [T], edit output: [T], to: Run, changes: Changes)
+
+  lines_are_mirrored<T: Float + Ordered>(
+    self,
+    a: [T],
+    b: [T],
+    slot: Int,
+    negate: Bool,
+    tolerance: T,
+  ) -> Bool
+
+  pairs_are_mirrored<T: Float + Ordered>(self, a: [T], b: [T], slot: Int, tolerance: T) -> Bool
 }
 
 pub data AtOnce {}
-pub data Threaded {}
 
-pub AtOnce is Pace { may_use_threads = false }
-pub Threaded is Pace { may_use_threads = true }
+const block_size = 1024  // This many pairs stay in the nearest cache.
 
-// With three pieces or fewer, waking the threads takes longer than they save.
-pub inline fn Pace.uses_threads(self, line_size: Size) -> Bool {
-  Self.may_use_threads and line_size > 3 * @piece_size()
-}
-
-// Calls `fill_piece` with each piece of the line, and the index at which that begins.
-pub inline fn Pace.fill<T>(self, edit line: [T], fill_piece: pure fn(Int, edit [T])) {
-  if Self.may_use_threads {
-    if @uses_threads(line.size) { return line.parallel_chunks(@piece_size(), fill_piece) }
+pub AtOnce is Pace {
+  inline fn copy_line<T: Float + Ordered>(
+    self,
+    from: [T],
+    edit to: [T],
+    slot: Int,
+    change: Change,
+  ) {
+    kernels.copy_line(from, edit to, slot, change)
   }
 
-  fill_piece(0, edit line)
-}
+  inline fn copy_pairs<T: Float + Ordered>(
+    self,
+    pairs: [T],
+    edit output: [T],
+    to: Run,
+    change: Change,
+  ) {
+    kernels.copy_pairs(pairs, edit pairs_of(edit output, to), to.real_start, change)
+  }
 
-// Whether `is_right` holds for each piece of the line, and the index at which that begins.
-pub inline fn Pace.all<T>(self, line: [T], is_right: pure fn(Int, [T]) -> Bool) -> Bool {
-  if Self.may_use_threads {
-    if @uses_threads(line.size) {
-      size = @piece_size()
-      verdicts = parallel.filled_by(
-        line.size.ceil_div(size),
-        k => is_right(k * size, line.chunk_up_to(k, size)),
+  inline fn interleave<T: Float + Ordered>(
+    self,
+    input: [T],
+    from: Run,
+    edit output: [T],
+    to: Run,
+    changes: Changes,
+  ) {
+    (reals, imaginaries) = (reals_of(input, from), imaginaries_of(input, from))
+    kernels.interleave(
+      reals,
+      imaginaries,
+      edit pairs_of(edit output, to),
+      to.real_start,
+      changes.real.reverse,
+      changes.imaginary,
+    )
+  }
+
+  // The pairs are read twice, so a long run is taken in blocks.
+  inline fn deinterleave<T: Float + Ordered>(
+    self,
+    pairs: [T],
+    edit output: [T],
+    to: Run,
+    changes: Changes,
+  ) {
+    if to.count <= block_size {
+      kernels.extract<T, 0>(pairs, edit reals_of(edit output, to), to.real_start, changes.real)
+      kernels.extract<T, 1>(
+        pairs,
+        edit imaginaries_of(edit output, to),
+        to.imaginary_start,
+        changes.imaginary,
       )
-      return not verdicts.has(false)
+      return
+    }
+
+    for first in 0..to.count by block_size {
+      block = pairs[2 * first..2 * min(first + block_size, to.count)]
+      extract_block<T, 0>(block, first, edit reals_of(edit output, to), to.real_start, changes.real)
+      extract_block<T, 1>(
+        block,
+        first,
+        edit imaginaries_of(edit output, to),
+        to.imaginary_start,
+        changes.imaginary,
+      )
     }
   }
 
-  is_right(0, line)
+  inline fn lines_are_mirrored<T: Float + Ordered>(
+    self,
+    a: [T],
+    b: [T],
+    slot: Int,
+    negate: Bool,
+    tolerance: T,
+  ) -> Bool {
+    kernels.lines_are_mirrored(a, b, slot, negate, tolerance)
+  }
+
+  inline fn pairs_are_mirrored<T: Float + Ordered>(
+    self,
+    a: [T],
+    b: [T],
+    slot: Int,
+    tolerance: T,
+  ) -> Bool {
+    kernels.pairs_are_mirrored(a, b, slot, tolerance)
+  }
+}
+
+// Fills the part of a line that comes from a block of pairs, which begins with pair number `first`.
+inline fn extract_block<T: Float + Ordered, offset>(
+  block: [T],
+  first: Size,
+  edit line: [T],
+  slot: Int,
+  change: Change,
+) {
+  size = block.size / 2
+  at = position(first, size, line.size, change.reverse)
+  kernels.extract<T, offset>(block, edit line[at..at + size], slot + at, change)
 }

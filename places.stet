@@ -83,6 +83,18 @@ pub inline fn Slots.set<T: Float + Ordered>(self, edit values: [T], real: T, ima
   if @imaginary is some(slot) { values[slot] = imaginary }
 }
 
+pub inline fn pairs_of<T>(values: [T], run: Run) -> edit [T] {
+  values[run.real_start..run.real_start + 2 * run.count]
+}
+
+pub inline fn reals_of<T>(values: [T], run: Run) -> edit [T] {
+  values[run.real_start..run.real_start + run.count]
+}
+
+pub inline fn imaginaries_of<T>(values: [T], run: Run) -> edit [T] {
+  values[run.imaginary_start..run.imaginary_start + run.count]
+}
+
 type Formula { factor: i8 = 0, offset: i8 = 0 }
 
 inline fn Formula.slot(self, highest: Frequency) -> Int { Int(@factor) * highest + @offset }

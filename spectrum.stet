@@ -6,9 +6,10 @@ import ./converting
 import ./identifying
 import ./layouts
 import ./mirroring
-import ./pacing { AtOnce, Pace, Threaded }
+import ./pacing { AtOnce, Pace }
 import ./places { Places }
 import ./resizing
+import ./threading { Threaded }
 
 pub type Layout = layouts.Layout
 pub type Bins = layouts.Bins

@@ -7,15 +7,8 @@ import ./resizing
 import ./tests/plain
 import ./tests/samples
 
-data SmallPieces { size: PieceSize }
-
-SmallPieces is Pace {
-  may_use_threads = true
-  fn piece_size(self) -> PieceSize { @size }
-}
-
 // Pieces of one pair, and of a little over a row and two rows. The largest only cuts up pairs.
-fn each_pace() -> SmallPieces { SmallPieces { size: each(2, 18, 34) } }
+fn each_pace() -> Threaded { Threaded { piece_size: each(2, 18, 34) } }
 
 test "converting in pieces agrees with the plain version" {
   (from, length, pace) = (each(Layout.all()), each(112, 113), each_pace())

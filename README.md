@@ -79,9 +79,17 @@ each frequency with its negative, which for a real signal flips the signs of the
   length together, such as 15 and 16, leave just one.
 
 ## Speed
-At 4,096 and a million bins, a conversion takes about as long as copying a full spectrum: on an AVX-512
-server, at most 1.5 times as long, and with AVX2 alone up to 2.3 times. Each call also spends about
-150 ns on the end bins and its checks. To time your machine, build bench/main.stet and run it.
+On an AVX-512 server, `convert_into` takes about 25 ns at length 64. At 4,096 and a million bins it takes
+about as long as copying a full spectrum, or less. With AVX2 alone, a fold takes up to 1.5 times as long
+as that copy. Buffers that begin on a cache line, as most lists do, are the fastest.
+
+`convert` and `resize` use several threads for a spectrum of more than about 100,000 to 200,000 samples,
+depending on its layout. At a million, that's over twice as fast on four cores. `STET_CORES=1` turns it off. A
+program that calls either one is about 1 MB larger for the threads' runtime. The other calls stay on your
+thread and don't link it, so use the `_into` calls in an audio callback.
+
+To time your machine, build and run bench/main.stet for single calls, or bench/audio.stet for an audio
+program's load.
 
 ## What's proved, and what's tested
 These are proved:
@@ -92,8 +100,12 @@ These are proved:
   or the padding of a half layout of even length.
 
 The numbers that come out are only tested, as is the vector code, whose indexes are checked as it runs.
+- The calls find their slots in a table that's worked out from `layout.slot`. The two agree at small
+  lengths and at the longest.
 - Every pair of layouts agrees with the plain version in tests/plain.stet, in F32 and F64. test/built.sh
-  repeats that on real vector instructions, and takes two layouts up to four million bins.
+  repeats that on real vector instructions, and takes two layouts up to four million bins. Work that's cut
+  into pieces for threads is compared too, for every pair of layouts in small pieces, and on real threads
+  for each arrangement of parts.
 - Rearranging and going back restores every bit, except that Stet treats all NaNs as one.
 - A spectrum with any one float outside the tolerance isn't folded.
 - Padding and then trimming restores the original, including an extreme Nyquist value.

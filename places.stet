@@ -5,7 +5,6 @@
 // linear function of the highest frequency. So a table of those functions is worked out from
 // `Layout.slot` as the package is built.
 
-import arrays
 import ./layouts { Bins, Layout, Length, Part, Parts }
 
 // Where a bin's two numbers are. A layout may leave out an imaginary part that's always zero.
@@ -112,27 +111,41 @@ inline fn BinFormula.slots(self, highest: Frequency) -> Slots {
 type Formulas { dc: BinFormula, ends: [BinFormula; 2], run_starts: [BinFormula; 2] }
 
 // It's indexed by bins, by parts, and by whether the length is odd.
-const all_formulas: [[[Formulas; 2]; 3]; 6] = arrays.map(Bins.all, bins => {
-  arrays.map(Parts.all, parts => {
-    arrays.map([0, 1], odd => formulas_of(Layout { bins, parts }, odd))
-  })
-})
+type Table = [[[Formulas; 2]; 3]; 6]
 
-// The table is measured at lengths that have inner bins.
-const sample_highest = 3
+const all_formulas: Table = measure_all()
+
+fn measure_all() -> Table {
+  var all: Table = [[[formulas_of(Layout { bins: :full }, 0); 2]; 3]; 6]
+  for bins in Bins.all {
+    for parts in Parts.all {
+      for odd in 0..2 {
+        all[Int(bins)][Int(parts)][odd] = formulas_of(Layout { bins, parts }, odd)
+      }
+    }
+  }
+
+  all
+}
 
 fn formulas_of(layout: Layout, odd: Int) -> Formulas {
   Formulas {
     dc: fit((highest, part) => slot_of(layout, 2 * highest + odd, 0, part)),
-    ends: arrays.map([1, -1], direction => {
-      fit((highest, part) => slot_of(layout, 2 * highest + odd, direction * highest, part))
-    }),
-    run_starts: arrays.map([1, -1], direction => fit((highest, part) => {
-      first = try slot_of(layout, 2 * highest + odd, direction, part)
-      last = try slot_of(layout, 2 * highest + odd, direction * (highest - 1), part)
-      min(first, last)
-    })),
+    ends: [end_formula(layout, odd, 1), end_formula(layout, odd, -1)],
+    run_starts: [run_start_formula(layout, odd, 1), run_start_formula(layout, odd, -1)],
   }
+}
+
+fn end_formula(layout: Layout, odd: Int, direction: Int) -> BinFormula {
+  fit((highest, part) => slot_of(layout, 2 * highest + odd, direction * highest, part))
+}
+
+fn run_start_formula(layout: Layout, odd: Int, direction: Int) -> BinFormula {
+  fit((highest, part) => {
+    first = try slot_of(layout, 2 * highest + odd, direction, part)
+    last = try slot_of(layout, 2 * highest + odd, direction * (highest - 1), part)
+    min(first, last)
+  })
 }
 
 fn slot_of(layout: Layout, length: Length, frequency: Int, part: Part) -> Int? {
@@ -140,13 +153,19 @@ fn slot_of(layout: Layout, length: Length, frequency: Int, part: Part) -> Int? {
   layout.slot(length, bin, part)
 }
 
+// The table is measured at lengths that have inner bins.
+const sample_highest = 3
+
 // Finds a bin's formulas from its slots at two lengths.
 fn fit(slot: fn(Int, Part) -> Int?) -> BinFormula {
-  [real, imaginary] = arrays.map(Part.all, part => {
-    first = slot(sample_highest, part) else return Formula {}
-    second = slot(sample_highest + 1, part) else return Formula {}
-    Formula { factor: i8(second - first), offset: i8(first - (second - first) * sample_highest) }
-  })
+  real = line_through(slot(sample_highest, :real), slot(sample_highest + 1, :real))
+    else panic("every stored bin has a real slot")
+  imaginary = line_through(slot(sample_highest, :imaginary), slot(sample_highest + 1, :imaginary))
+  BinFormula { real, imaginary: imaginary else Formula {}, has_imaginary: imaginary is not none }
+}
 
-  BinFormula { real, imaginary, has_imaginary: slot(sample_highest, :imaginary) is not none }
+fn line_through(first: Int?, second: Int?) -> Formula? {
+  start = try first
+  factor = (try second) - start
+  Formula { factor: i8(factor), offset: i8(start - factor * sample_highest) }
 }

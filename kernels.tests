@@ -1,10 +1,15 @@
+import ./tests/samples { bits }
+
 // These sizes go from no items to past three rows, with every overlap of the last row.
 const most_items = 50
 
 // A loop's rows begin at different places, depending on its output's slot.
 fn each_slot() -> Int { each(0, 1, 2, 15, 22) }
 
-fn counting(size: Int, first: Int) -> List<F64> { List.filled_by(size, i => F64(first + i)) }
+// Each number is different, and some are zeros, whose sign `==` wouldn't see.
+fn counting(size: Int, first: Int) -> List<F64> {
+  List.filled_by(size, i => if i == 3 { 0.0 } else if i == 6 { -0.0 } else { F64(first + i) })
+}
 
 fn each_change() -> Change {
   Change { reverse: each(false, true), negate: each(false, true) }
@@ -22,20 +27,22 @@ fn plain_pairs(reals: [F64], imaginaries: [F64]) -> List<F64> {
 test "a line is copied" {
   line = counting(each(0..=most_items), 1)
   change = each_change()
-  var out = List.filled(line.size, 0.0)
+  var out = List.filled(line.size, F64.nan())
   copy_line(line, edit out, each_slot(), change)
-  expect out == plain_change(line, change)
+  expect bits(out) == bits(plain_change(line, change))
 }
 
 test "pairs are copied" {
   size = each(0..=most_items)
   change = each_change()
   (reals, imaginaries) = (counting(size, 1), counting(size, 101))
-  var out = List.filled(2 * size, 0.0)
+  var out = List.filled(2 * size, F64.nan())
   copy_pairs(plain_pairs(reals, imaginaries), edit out, each_slot(), change)
-  expect out == plain_pairs(
-    plain_change(reals, Change { reverse: change.reverse }),
-    plain_change(imaginaries, change),
+  expect bits(out) == bits(
+    plain_pairs(
+      plain_change(reals, Change { reverse: change.reverse }),
+      plain_change(imaginaries, change),
+    )
   )
 }
 
@@ -43,11 +50,13 @@ test "lines are interleaved" {
   size = each(0..=most_items)
   (reverse_reals, imaginary_change) = (each(false, true), each_change())
   (reals, imaginaries) = (counting(size, 1), counting(size, 101))
-  var pairs = List.filled(2 * size, 0.0)
+  var pairs = List.filled(2 * size, F64.nan())
   interleave(reals, imaginaries, edit pairs, each_slot(), reverse_reals, imaginary_change)
-  expect pairs == plain_pairs(
-    plain_change(reals, Change { reverse: reverse_reals }),
-    plain_change(imaginaries, imaginary_change),
+  expect bits(pairs) == bits(
+    plain_pairs(
+      plain_change(reals, Change { reverse: reverse_reals }),
+      plain_change(imaginaries, imaginary_change),
+    )
   )
 }
 
@@ -56,11 +65,11 @@ test "pairs come apart" {
   (slot, change) = (each_slot(), each_change())
   (reals, imaginaries) = (counting(size, 1), counting(size, 1001))
   pairs = plain_pairs(reals, imaginaries)
-  var out = List.filled(size, 0.0)
+  var out = List.filled(size, F64.nan())
   extract<F64, 0>(pairs, edit out, slot, change)
-  expect out == plain_change(reals, change)
+  expect bits(out) == bits(plain_change(reals, change))
   extract<F64, 1>(pairs, edit out, slot, change)
-  expect out == plain_change(imaginaries, change)
+  expect bits(out) == bits(plain_change(imaginaries, change))
 }
 
 test "a line is cleared" {

@@ -5,7 +5,7 @@ import ./mirroring
 import ./places { Places }
 import ./resizing
 import ./tests/plain
-import ./tests/samples
+import ./tests/samples { bits }
 
 // Pieces of one pair, and of a little over a row and two rows. The largest only cuts up pairs.
 fn each_pace() -> Threaded { Threaded { piece_size: each(2, 18, 34) } }
@@ -18,7 +18,7 @@ test "converting in pieces agrees with the plain version" {
     source = if converting.folds(from, to) { mirrored } else { input }
     var output = samples.unwritten<F32>(to, length)
     converting.convert(source, Places(from, length), edit output, Places(to, length), pace)
-    expect output == plain.convert(source, from, to, length)
+    expect bits(output) == bits(plain.convert(source, from, to, length))
   }
 }
 
@@ -28,7 +28,7 @@ test "resizing in pieces agrees with the plain version" {
   var output = List.filled(layout.size(new_length), 0.0)
   (from, to) = (Places(layout, length), Places(layout, new_length))
   resizing.resize(input, from, edit output, to, is_zeroed: true, pace: each_pace())
-  expect output == plain.resize(input, layout, length, new_length)
+  expect bits(output) == bits(plain.resize(input, layout, length, new_length))
 }
 
 test "checking in pieces finds a miss in any of them" {

@@ -2,7 +2,7 @@
 import math { tau }
 import spectrum { Layout, convert, convert_into, resize, resize_into }
 import ./plain
-import ./samples
+import ./samples { bits }
 
 const halves = [
   Layout { bins: :half },
@@ -21,23 +21,16 @@ fn note(length: Int) -> List<F64> {
 fn converted(input: [F32], from: Layout, to: Layout, length: Int) -> List<F32> {
   var output = samples.unwritten<F32>(to, length)
   convert_into(input, from, edit output, to, length, 1e-4)
-  expect output == plain.convert(input, from, to, length)
-  expect output == convert(input, from, to, length, 1e-4)
+  expect bits(output) == bits(plain.convert(input, from, to, length))
+  expect bits(output) == bits(convert(input, from, to, length, 1e-4))
   output
 }
 
 fn resized(input: [F32], layout: Layout, length: Int, new_length: Int) -> List<F32> {
   var output = samples.unwritten<F32>(layout, new_length)
   resize_into(input, layout, length, edit output, new_length, 1e-4)
-  expect output == resize(input, layout, length, new_length, 1e-4)
-
-  // The plain version keeps the rounding in Nyquist's imaginary part, which the package drops.
-  var exact = input.list()
-  if length % 2 == 0 and layout.slot(length, length / 2, :imaginary) is some(slot) {
-    exact[slot] = 0
-  }
-
-  expect output == plain.resize(exact, layout, length, new_length)
+  expect bits(output) == bits(resize(input, layout, length, new_length, 1e-4))
+  expect bits(output) == bits(plain.resize(input, layout, length, new_length))
   output
 }
 

@@ -1,3 +1,4 @@
+import random
 import spectrum { Layout, Sizes, convert, convert_into }
 import ./plain
 import ./samples { bits }
@@ -16,7 +17,7 @@ fn agrees_with_plain<T: Float + Ordered>(from: Layout, length: Int) {
     input = if only_rearranges(from, to) { distinct } else { mirrored }
     var output = samples.unwritten<T>(to, length)
     convert_into(input, from, edit output, to, length)
-    expect output == plain.convert(input, from, to, length)
+    expect bits(output) == bits(plain.convert(input, from, to, length))
   }
 }
 
@@ -47,6 +48,26 @@ test "every pair of layouts agrees with the plain version, in F64" {
   agrees_with_plain<F64>(each(Layout.all()), each(samples.lengths))
 }
 
+fn awkward_floats_agree_with_plain<T: Float + Ordered>(from: Layout, length: Int) {
+  var rng = random.new(length)
+  mirrored = samples.awkward_mirrored<T>(edit rng, from, length)
+  lopsided = samples.awkward<T>(edit rng, from.size(length))
+  for to in Layout.all() {
+    input = if only_rearranges(from, to) { lopsided } else { mirrored }
+    expected = bits(plain.convert(input, from, to, length))
+    var output = samples.unwritten<T>(to, length)
+    convert_into(input, from, edit output, to, length)
+    expect bits(output) == expected
+    expect bits(convert(input, from, to, length)) == expected
+  }
+}
+
+test "zeros, infinities and subnormals convert as in the plain version" {
+  (from, length) = (each(Layout.all()), each(1, 2, 3, 6, 7, 76, 77))
+  awkward_floats_agree_with_plain<F32>(from, length)
+  awkward_floats_agree_with_plain<F64>(from, length)
+}
+
 test "pairs that are taken apart in several blocks agree with the plain version" {
   from = Layout { bins: each(:full, :half) }
   to = Layout {
@@ -57,7 +78,13 @@ test "pairs that are taken apart in several blocks agree with the plain version"
 
   length = each(2050, 2052, 2091, 4101)
   input = samples.distinct<F32>(from, length)
-  expect convert(input, from, to, length) == plain.convert(input, from, to, length)
+  expected = bits(plain.convert(input, from, to, length))
+  expect bits(convert(input, from, to, length)) == expected
+
+  // Only this call uses the blocks.
+  var output = samples.unwritten<F32>(to, length)
+  convert_into(input, from, edit output, to, length)
+  expect bits(output) == expected
 }
 
 test "any floats convert as in the plain version" (
@@ -69,7 +96,8 @@ test "any floats convert as in the plain version" (
   length = Int(size) + 1
   finite = floats.filter(x => x.is_finite()) + [1.0]
   input = List.filled_by(from.size(length), i => finite[i % finite.size])
-  expect convert(input, from, to, length, F64.infinity()) == plain.convert(input, from, to, length)
+  expect bits(convert(input, from, to, length, F64.infinity()))
+    == bits(plain.convert(input, from, to, length))
 }
 
 test "rearranging and going back restores every bit" {

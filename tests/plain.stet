@@ -94,28 +94,52 @@ pub fn convert<T: Float + Ordered>(input: [T], from: Layout, to: Layout, length:
   store(load(input, from, length), to)
 }
 
-// Each frequency that both lengths have adds its share to its new bin.
 pub fn resize<T: Float + Ordered>(
   input: [T],
   layout: Layout,
   length: Int,
   new_length: Int,
 ) -> List<T> {
-  before = load(input, layout, length)
+  if new_length == length { return input.list() }
+
+  // Both sides are treated alike, so the exponent's sign doesn't matter.
+  unsigned = Layout { ..layout, sign: :negative }
+  before = load(input, unsigned, length)
   var after = Whole {
-    reals: List.filled(new_length, T(0)),
-    imaginaries: List.filled(new_length, T(0)),
+    reals: resize_line(before.reals, new_length),
+    imaginaries: resize_line(before.imaginaries, new_length),
   }
 
-  highest = min(length, new_length) / 2
-  for frequency in -highest..=highest {
-    share = T(if 2 * frequency.abs() == length { 0.5 } else { 1.0 })
-    (from, to) = (frequency.floor_mod(length), frequency.floor_mod(new_length))
-    after.reals[to] += share * before.reals[from]
-    after.imaginaries[to] += share * before.imaginaries[from]
+  // A half layout holds a real signal, whose Nyquist is real.
+  shorter = min(length, new_length)
+  if layout.bins is :half | :half_compact | :half_tucked and shorter % 2 == 0 {
+    after.imaginaries[shorter / 2] = 0
   }
 
-  store(after, layout)
+  store(after, unsigned)
+}
+
+fn resize_line<T: Float + Ordered>(before: [T], new_length: Int) -> List<T> {
+  length = before.size
+  shorter = min(length, new_length)
+  var after = List.filled(new_length, T(0))
+  for frequency in -((shorter - 1) / 2)..=(shorter - 1) / 2 {
+    after[frequency.floor_mod(new_length)] = before[frequency.floor_mod(length)]
+  }
+
+  if shorter % 2 == 1 { return after }
+
+  nyquist = shorter / 2
+  if new_length < length {
+    after[nyquist] = before[nyquist] + before[length - nyquist]
+  } else {
+    // If halving rounds, the negative frequency makes up the difference.
+    (value, half) = (before[nyquist], T(0.5) * before[nyquist])
+    after[nyquist] = half
+    after[new_length - nyquist] = if 2 * half == value { half } else { value - half }
+  }
+
+  after
 }
 
 // The spectrum of a real signal, by the definition of the DFT.

@@ -1,4 +1,5 @@
 import math { tau }
+import random
 import spectrum { Layout, Sizes, check_mirrored, resize, resize_into }
 import ./plain
 import ./samples { bits }
@@ -20,7 +21,7 @@ fn agrees_with_plain<T: Float + Ordered>(layout: Layout, length: Int) {
   for new_length in samples.lengths {
     var output = samples.unwritten<T>(layout, new_length)
     resize_into(input, layout, length, edit output, new_length)
-    expect output == plain.resize(input, layout, length, new_length)
+    expect bits(output) == bits(plain.resize(input, layout, length, new_length))
   }
 }
 
@@ -41,6 +42,24 @@ test "every layout resizes as in the plain version" {
   (layout, length) = (each(Layout.all()), each(samples.lengths))
   agrees_with_plain<F32>(layout, length)
   agrees_with_plain<F64>(layout, length)
+}
+
+fn awkward_floats_agree_with_plain<T: Float + Ordered>(layout: Layout, length: Int) {
+  var rng = random.new(length)
+  for new_length in samples.lengths {
+    input = samples.awkward<T>(edit rng, layout.size(length))
+    expected = bits(plain.resize(input, layout, length, new_length))
+    var output = samples.unwritten<T>(layout, new_length)
+    resize_into(input, layout, length, edit output, new_length, T.infinity())
+    expect bits(output) == expected
+    expect bits(resize(input, layout, length, new_length, T.infinity())) == expected
+  }
+}
+
+test "zeros, infinities and subnormals resize as in the plain version" {
+  (layout, length) = (each(Layout.all()), each(samples.lengths))
+  awkward_floats_agree_with_plain<F32>(layout, length)
+  awkward_floats_agree_with_plain<F64>(layout, length)
 }
 
 // The samples of a wave whose frequencies go up to `highest`, where it's a cosine.
@@ -72,8 +91,8 @@ test "padding and then trimming restores the original" {
   (layout, length) = (each(Layout.all()), each(samples.lengths))
   input = sample<F64>(layout, length)
   for padded_length in [length, length + 1, length + 2, 2 * length + 40] {
-    expect resize(resize(input, layout, length, padded_length), layout, padded_length, length)
-      == input
+    padded = resize(input, layout, length, padded_length)
+    expect bits(resize(padded, layout, padded_length, length)) == bits(input)
   }
 }
 

@@ -1,4 +1,5 @@
-// Spectra and helpers that several test files use.
+// Spectra and helpers that the tests and the built check share.
+import random
 import spectrum { Layout }
 import ./plain { Whole }
 
@@ -34,9 +35,33 @@ pub fn distinct<T: Float + Ordered>(layout: Layout, length: Int) -> List<T> {
   plain.store(lopsided<T>(length), layout)
 }
 
-// An output buffer in which a slot that's never written shows up, since a NaN equals nothing.
+// An output buffer in which a slot that's never written shows up, since no sample has a NaN.
 pub fn unwritten<T: Float + Ordered>(layout: Layout, length: Int) -> List<T> {
   List.filled(layout.size(length), T.nan())
 }
 
-pub fn bits(values: [F64]) -> List<u64> { values.map(x => x.bits()) }
+// Unlike the floats themselves, these tell -0 from +0, and make a NaN equal to a NaN.
+pub fn bits<T: Float + Ordered>(values: [T]) -> List<u64> { values.map(x => F64(x).bits()) }
+
+// The float that's nearest to zero, and above it.
+pub fn smallest<T: Float + Ordered>() -> T {
+  T(if T.float_bits() == 32 { 1e-45 } else { 5e-324 })
+}
+
+// Random floats, half of which are zeros, infinities, subnormals or the largest. None is a NaN.
+pub fn awkward<T: Float + Ordered>(edit rng: random.Rng, size: Int) -> List<T> {
+  extremes = [T(0), T.infinity(), T.max_value(), smallest<T>(), 6 * smallest<T>()]
+  List.filled_by(size, _ => {
+    magnitude = extremes.get(rng.below(2 * extremes.size)) else T(rng.float())
+    if rng.below(2) == 0 { magnitude } else { -magnitude }
+  })
+}
+
+// A real signal's spectrum that's made of those floats.
+pub fn awkward_mirrored<T: Float + Ordered>(
+  edit rng: random.Rng,
+  layout: Layout,
+  length: Int,
+) -> List<T> {
+  plain.convert(awkward<T>(edit rng, length), Layout { bins: :half_compact }, layout, length)
+}

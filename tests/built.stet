@@ -2,8 +2,10 @@
 // time. test/built.sh runs this.
 
 import random
-import spectrum { Layout, Length, Parts }
+import spectrum { Layout, Length, Part, Parts }
 import ./plain
+import ./refusals { refused_bins }
+import ./samples { bits }
 
 data Mismatch { what: Text }
 
@@ -11,37 +13,83 @@ fn check(is_right: Bool, what: Str) {
   if not is_right { fail Mismatch { what } }
 }
 
+// Converts by both calls, which take different paths.
+fn converted<T: Float + Ordered>(
+  input: [T],
+  from: Layout,
+  to: Layout,
+  length: Length,
+  what: Str,
+) -> List<T> {
+  expected = bits(plain.convert(input, from, to, length))
+  check(bits(spectrum.convert(input, from, to, length)) == expected, "converting {what}")
+  var output = samples.unwritten<T>(to, length)
+  spectrum.convert_into(input, from, edit output, to, length)
+  check(bits(output) == expected, "converting into a buffer, {what}")
+  output
+}
+
+fn resized<T: Float + Ordered>(
+  input: [T],
+  layout: Layout,
+  length: Length,
+  new_length: Length,
+  what: Str,
+) -> List<T> {
+  expected = bits(plain.resize(input, layout, length, new_length))
+  returned = spectrum.resize(input, layout, length, new_length)
+  check(bits(returned) == expected, "resizing to {new_length}, {what}")
+  var output = samples.unwritten<T>(layout, new_length)
+  spectrum.resize_into(input, layout, length, edit output, new_length)
+  check(bits(output) == expected, "resizing into a buffer of {new_length}, {what}")
+  output
+}
+
 // Takes a random real signal's spectrum through each call.
 fn check_calls<T: Float + Ordered>(from: Layout, to: Layout, length: Length) {
   what = "{from} to {to}, at length {length} in F{T.float_bits()}"
-  var rng = random.new(length)
-  noise = List.filled_by(length, _ => T(rng.normal()))
-  var input = plain.convert(noise, Layout { bins: :half_compact }, from, length)
+  var rng = random.new(length + 100 * Int(from.bins) + 1000 * Int(to.bins))
+  var input = samples.awkward_mirrored<T>(edit rng, from, length)
 
-  converted = spectrum.convert(input, from, to, length)
-  check(converted == plain.convert(input, from, to, length), "converting {what}")
-  check(spectrum.convert(converted, to, from, length) == input, "converting back {what}")
+  // A half layout can't be padded exactly if its Nyquist value is the smallest float.
+  if from.is_half() and from.slot(length, length / 2, :real) is some(slot) { input[slot] *= 2 }
+  back = converted(converted(input, from, to, length, what), to, from, length, what)
+  check(bits(back) == bits(input), "converting back {what}")
 
   padded_length = 3 * length / 2
-  padded = spectrum.resize(input, from, length, padded_length)
-  check(padded == plain.resize(input, from, length, padded_length), "padding {what}")
-  check(spectrum.resize(padded, from, padded_length, length) == input, "trimming {what}")
+  padded = resized(input, from, length, padded_length, what)
+  trimmed = resized(padded, from, padded_length, length, what)
+  check(bits(trimmed) == bits(input), "trimming {what}")
 
   if not from.is_half() and to.is_half() {
-    for error in [T(0.5), T.nan()] {
-      bin = rng.between(1, (length - 1) / 2)
-      slot = from.slot(length, bin, :imaginary) else panic("a whole layout has every slot")
-      original = input[slot]
-      input[slot] += error
-      check(refused_bin(input, from, to, length) == bin, "refusing {what}")
-      input[slot] = original
+    for part in Part.all {
+      check_refusals(input, from, to, length, edit rng, part, what)
     }
   }
 }
 
-fn refused_bin<T: Float + Ordered>(input: [T], from: Layout, to: Layout, length: Length) -> Size? {
-  _ = spectrum.convert(input, from, to, length, 0.25) catch :not_mirrored(bin) { return bin }
-  none
+// Spoils one part of a bin, by the least that the tolerance doesn't allow and by a NaN.
+fn check_refusals<T: Float + Ordered>(
+  take input: List<T>,
+  from: Layout,
+  to: Layout,
+  length: Length,
+  edit rng: random.Rng,
+  part: Part,
+  what: Str,
+) {
+  frequency = rng.between(1, (length - 1) / 2)
+  slots = [frequency, length - frequency].map(bin => {
+    from.slot(length, bin, part) else panic("a whole layout has every slot")
+  })
+
+  side = rng.below(2)
+  input[slots[1 - side]] = 0
+  for error in [T(1), 1 + T.epsilon(), T.nan()] {
+    input[slots[side]] = error
+    expected: Size? = if error == 1 { none } else { frequency }
+    check(refused_bins(input, from, to, length, 1) == [expected; 3], "refusing {what}")
+  }
 }
 
 fn check_identify(layout: Layout, length: Length) {

@@ -142,9 +142,11 @@ test "a fold goes ahead exactly when no float would change by more than the tole
     var output = List.filled(to.size(length), 7.0)
     if is_lossless {
       expect convert_into(input, from, edit output, to, length, 0.4) succeeds
+      expect convert(input, from, to, length, 0.4) succeeds
     } else {
       expect convert_into(input, from, edit output, to, length, 0.4) fails :not_mirrored(_)
       expect output.all(x => x == 7.0)
+      expect convert(input, from, to, length, 0.4) fails :not_mirrored(_)
     }
   }
 }

@@ -1,5 +1,6 @@
 import spectrum { Layout, Sizes, check_mirrored }
 import ./plain
+import ./refusals { refused_bins }
 import ./samples
 
 const full = Layout { bins: :full }
@@ -32,6 +33,39 @@ test "any one float that's off by more than the tolerance is found" {
       values[slot] -= error
     }
   }
+}
+
+// Spoils each float of a silent spectrum in turn, where an error isn't rounded.
+fn refuses_just_past_the_tolerance<T: Float + Ordered>(from: Layout, length: Int) {
+  to = Layout { bins: :half_tucked }
+  var values = List.filled(from.size(length), T(0))
+  for slot, label in plain.labels(from, length) {
+    frequency = min(label.bin, length - label.bin)
+    is_end = frequency == 0 or 2 * frequency == length
+    matters = if is_end { label.part is :imaginary } else { not from.is_half() }
+    expected: Size? = if matters { frequency } else { none }
+
+    // Each error is the next float after its tolerance, or is a NaN.
+    for (tolerance, error) in [
+      (T(0), samples.smallest<T>()),
+      (T(1), -1 - T.epsilon()),
+      (T.max_value(), T.infinity()),
+      (T.infinity(), T.nan()),
+    ] {
+      values[slot] = tolerance
+      expect refused_bins(values, from, to, length, tolerance) == [none; 3]
+      values[slot] = error
+      expect refused_bins(values, from, to, length, tolerance) == [expected; 3]
+    }
+
+    values[slot] = 0
+  }
+}
+
+test "every call refuses a float that's just past the tolerance, or a NaN, in any slot" {
+  (from, length) = (each(Layout.all()), each(1, 2, 3, 6, 7, 38, 39))
+  refuses_just_past_the_tolerance<F32>(from, length)
+  refuses_just_past_the_tolerance<F64>(from, length)
 }
 
 test "a NaN mirrors nothing, but an infinity mirrors itself" {

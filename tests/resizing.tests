@@ -122,6 +122,8 @@ test "a Nyquist value whose half underflows comes back, or is refused" {
   input = with_nyquist(layout, 4, nyquist)
   if layout.is_half() {
     expect resize(input, layout, 4, 6) fails :nyquist_too_small
+    var output = samples.unwritten<F32>(layout, 6)
+    expect resize_into(input, layout, 4, edit output, 6) fails :nyquist_too_small
     smallest = F32.from_bits(1)
     restored = resize(resize(input, layout, 4, 6, smallest), layout, 6, 4)
     expect (plain.load(restored, layout, 4).reals[2] - nyquist).abs() == smallest
@@ -135,6 +137,8 @@ test "an imaginary part at Nyquist isn't dropped unless it's within the toleranc
   var output = [7.0; 6]
   expect resize_into(input, half, 2, edit output, 4, 0.2) fails :not_mirrored(1)
   expect output == [7.0; 6]
+  expect resize(input, half, 2, 4, 0.2) fails :not_mirrored(1)
+  expect resize([1.0, 0.0, 6.0, F64.nan()], half, 2, 4, F64.infinity()) fails :not_mirrored(1)
   expect resize(input, half, 2, 4, 0.25) == [1.0, 0.0, 3.0, 0.0, 0.0, 0.0]
 }
 

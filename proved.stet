@@ -13,6 +13,8 @@ pub fn call_in_f32(
 ) {
   spectrum.convert_into(input, from, edit output, to, length, tolerance)
   spectrum.resize_into(input, from, length, edit output, new_length, tolerance)
+  _ = spectrum.convert(input, from, to, length, tolerance)
+  _ = spectrum.resize(input, from, length, new_length, tolerance)
 }
 
 pub fn call_in_f64(
@@ -26,4 +28,6 @@ pub fn call_in_f64(
 ) {
   spectrum.convert_into(input, from, edit output, to, length, tolerance)
   spectrum.resize_into(input, from, length, edit output, new_length, tolerance)
+  _ = spectrum.convert(input, from, to, length, tolerance)
+  _ = spectrum.resize(input, from, length, new_length, tolerance)
 }

@@ -62,6 +62,11 @@ pub fn convert<T: Float + Ordered>(
   length: Length,
   tolerance: T = 0,
 ) -> List<T> fails Problem {
+  // A well-formed call is only ever refused on its way into a half layout.
+  spec is_well_formed = input.size == from.size(length) and tolerance >= 0
+  claim if not to.is_half() { succeeds == is_well_formed }
+  claim if succeeds { result.size == to.size(length) }
+
   check_input(input, from, length, tolerance)  // A wrong length mustn't get as far as allocating.
   var output = List.filled(to.size(length), T(0))
   check_and_convert(input, from, edit output, to, length, tolerance, Threaded {})
@@ -108,6 +113,14 @@ pub fn resize<T: Float + Ordered>(
   new_length: Length,
   tolerance: T = 0,
 ) -> List<T> fails Problem {
+  // A well-formed call is only ever refused when it pads a half layout of even length.
+  spec is_well_formed = input.size == layout.size(length) and tolerance >= 0
+  claim if not layout.is_half() or length % 2 == 1 or new_length <= length {
+    succeeds == is_well_formed
+  }
+
+  claim if succeeds { result.size == layout.size(new_length) }
+
   check_input(input, layout, length, tolerance)
   source = Places(layout, length)
   check_nyquist(input, source, new_length, tolerance)

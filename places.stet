@@ -3,7 +3,7 @@
 //
 // Among the odd lengths, or among the even ones, each slot that the conversions start from is a
 // linear function of the highest frequency. So a table of those functions is worked out from
-// `Layout.slot` as the package is built.
+// `Layout.slot` as the package is built. The claims here show that the two agree at every length.
 
 import ./layouts { Bins, Layout, Length, Part, Parts }
 
@@ -12,6 +12,28 @@ pub data Slots { real: Int, imaginary: Int? }
 
 // Where some neighboring bins are. The starts are the lowest slots that each part uses.
 pub data Run { parts: Parts, count: Frequency, real_start: Int, imaginary_start: Int }
+
+// The slot of one part of a run's bin, where the bins are counted from the lowest numbered.
+pub spec fn Run.slot(self, index: Int, part: Part) -> Int {
+  match @parts {
+    :interleaved => @real_start + 2 * index + if part is :real { 0 } else { 1 }
+    _ if part is :real => @real_start + index
+    :split => @imaginary_start + index
+    :split_reversed => @imaginary_start + @count - 1 - index
+  }
+}
+
+pub spec fn Run.has(self, slot: Int) -> Bool {
+  if @parts is :interleaved { return @real_start <= slot < @real_start + 2 * @count }
+  @real_start <= slot < @real_start + @count or @imaginary_start <= slot < @imaginary_start + @count
+}
+
+// Whether a list of this size has room for the run, whose two parts don't overlap.
+pub spec fn Run.fits(self, size: Int) -> Bool {
+  if @real_start < 0 { return false }
+  if @parts is :interleaved { return @real_start + 2 * @count <= size }
+  @real_start + @count <= @imaginary_start <= size - @count
+}
 
 pub type Frequency = Int where 0 <= it <= 1 << 46
 
@@ -22,6 +44,13 @@ pub type Places {
   pub readonly length: Length,
   formulas: read Formulas,
 }
+  claim are_formulas_for(@formulas, @layout, @length)
+
+spec fn are_formulas_for(formulas: Formulas, layout: Layout, length: Length) -> Bool {
+  opaque
+
+  formulas == all_formulas[Int(layout.bins)][Int(layout.parts)][length & 1]
+}
 
 pub inline fn Places.new(layout: Layout, length: Length) -> Places {
   Places { layout, length, formulas: all_formulas[Int(layout.bins)][Int(layout.parts)][length & 1] }
@@ -30,11 +59,36 @@ pub inline fn Places.new(layout: Layout, length: Length) -> Places {
 pub inline fn Places.highest(self) -> Frequency { @length >> 1 }
 pub inline fn Places.is_odd(self) -> Bool { @length & 1 == 1 }
 
-pub inline fn Places.dc(self) -> Slots { @formulas.dc.slots(@highest()) }
+pub spec fn Places.size(self) -> Int { @layout.size(@length) }
+
+// The bin that's stored for a frequency, or for its negative.
+pub spec fn Places.bin_number(self, frequency: Int, is_negative: Bool) -> Int {
+  if is_negative and not @layout.is_half() { @length - frequency } else { frequency }
+}
+
+// The lowest numbered bin of a run.
+pub spec fn Places.first_bin(self, is_negative: Bool) -> Int {
+  if is_negative and not @layout.is_half() { @length - @highest() + 1 } else { 1 }
+}
+
+// Whether these are the slots that the layout gives a bin.
+pub spec fn Places.are_slots_of(self, slots: Slots, bin: Int) -> Bool {
+  0 <= bin < @length
+    and @layout.slot(@length, bin, :real) == slots.real
+    and @layout.slot(@length, bin, :imaginary) == slots.imaginary
+}
+
+pub inline fn Places.dc(self) -> Slots {
+  claim @are_slots_of(result, 0)
+
+  @formulas.dc.slots(@highest())
+}
 
 // The highest frequency or its negative, which at an even length are one bin.
 pub inline fn Places.end(self, is_negative: Bool) -> Slots {
   require @length > 1
+
+  claim @are_slots_of(result, @bin_number(@highest(), is_negative))
 
   @formulas.ends[Int(is_negative)].slots(@highest())
 }
@@ -42,6 +96,14 @@ pub inline fn Places.end(self, is_negative: Bool) -> Slots {
 // The frequencies between DC and the highest one, or their negatives. Every layout keeps these
 // *inner* bins in order.
 pub inline fn Places.run(self, is_negative: Bool) -> Run {
+  claim result.parts == @layout.parts, result.count == max(@highest() - 1, 0), result.fits(@size())
+  claim every index in 0..result.count {
+    every part: Part {
+      @layout.slot(@length, @first_bin(is_negative) + index, part) is some(slot)
+        and slot == result.slot(index, part)
+    }
+  }
+
   if @highest() < 2 {
     return Run { parts: @layout.parts, count: 0, real_start: 0, imaginary_start: 0 }
   }
@@ -58,6 +120,8 @@ pub inline fn Places.run(self, is_negative: Bool) -> Run {
 // Any frequency but DC, or its negative.
 pub inline fn Places.bin(self, frequency: Frequency, is_negative: Bool) -> Slots {
   require 1 <= frequency <= @highest()
+
+  claim @are_slots_of(result, @bin_number(frequency, is_negative))
 
   if frequency == @highest() { return @end(is_negative) }
 

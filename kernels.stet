@@ -18,8 +18,56 @@ pub data Change { reverse: Bool = false, negate: Bool = false }
 
 pub data Changes { real: Change, imaginary: Change }
 
+// The item that a change puts at index i of a line.
+pub spec fn line_item<T: Float + Ordered>(line: [T], i: Int, change: Change) -> T {
+  require 0 <= i < line.size
+
+  item = line[if change.reverse { line.size - 1 - i } else { i }]
+  if change.negate { -item } else { item }
+}
+
+// The same for pairs. Reversing keeps each pair's own order, and negating only changes its second
+// number.
+pub spec fn pairs_item<T: Float + Ordered>(pairs: [T], i: Int, change: Change) -> T {
+  require 0 <= i < pairs.size, pairs.size % 2 == 0
+
+  item = pairs[if change.reverse { pairs.size - 2 - i + 2 * (i % 2) } else { i }]
+  if change.negate and i % 2 == 1 { -item } else { item }
+}
+
+// The item at index i of the pairs that are made from two changed lines.
+pub spec fn interleaved_item<T: Float + Ordered>(
+  reals: [T],
+  imaginaries: [T],
+  i: Int,
+  changes: Changes,
+) -> T {
+  require reals.size == imaginaries.size, 0 <= i < 2 * reals.size
+
+  if i % 2 == 0 {
+    line_item(reals, i / 2, changes.real)
+  } else {
+    line_item(imaginaries, i / 2, changes.imaginary)
+  }
+}
+
+// The item at index i of the changed line that has one number from each pair.
+pub spec fn extracted_item<T: Float + Ordered>(
+  pairs: [T],
+  offset: Int,
+  i: Int,
+  change: Change,
+) -> T {
+  require 0 <= offset <= 1, 0 <= i, 2 * i + 2 <= pairs.size
+
+  item = pairs[offset + if change.reverse { pairs.size - 2 - 2 * i } else { 2 * i }]
+  if change.negate { -item } else { item }
+}
+
 pub simd fn copy_line<T: Float + Ordered>(from: [T], edit to: [T], slot: Int, change: Change) {
   require from.size == to.size
+
+  claim every i in 0..to.size { identical(to[i], line_item(from, i, change)) }
 
   size = to.size
   if size < lanes {
@@ -31,18 +79,18 @@ pub simd fn copy_line<T: Float + Ordered>(from: [T], edit to: [T], slot: Int, ch
   }
 
   specialize(change, fixed => {
-    write_rows(
-      edit to,
-      slot,
-      1,
-      at => changed(load(from, position(at, lanes, size, fixed.reverse)), fixed),
-    )
+    write_rows(edit to, slot, 1, at => {
+      invariant every i in 0..min(at, size) { identical(to[i], line_item(from, i, change)) }
+
+      changed(load(from, position(at, lanes, size, fixed.reverse)), fixed)
+    })
   })
 }
 
-// Copies pairs. Reversing keeps each pair's own order, and negating only changes its second number.
 pub simd fn copy_pairs<T: Float + Ordered>(from: [T], edit to: [T], slot: Int, change: Change) {
   require from.size == to.size, to.size % 2 == 0
+
+  claim every i in 0..to.size { identical(to[i], pairs_item(from, i, change)) }
 
   size = to.size
   if size < lanes {
@@ -56,12 +104,12 @@ pub simd fn copy_pairs<T: Float + Ordered>(from: [T], edit to: [T], slot: Int, c
   }
 
   specialize(change, fixed => {
-    write_rows(
-      edit to,
-      slot,
-      2,
-      at => pairs_changed(load(from, position(at, lanes, size, fixed.reverse)), fixed),
-    )
+    write_rows(edit to, slot, 2, at => {
+      invariant at % 2 == 0
+      invariant every i in 0..min(at, size) { identical(to[i], pairs_item(from, i, change)) }
+
+      pairs_changed(load(from, position(at, lanes, size, fixed.reverse)), fixed)
+    })
   })
 }
 
@@ -74,6 +122,11 @@ pub simd fn interleave<T: Float + Ordered>(
   imaginary_change: Change,
 ) {
   require imaginaries.size == reals.size, pairs.size == 2 * reals.size
+
+  spec changes = Changes { real: Change { reverse: reverse_reals }, imaginary: imaginary_change }
+  claim every i in 0..pairs.size {
+    identical(pairs[i], interleaved_item(reals, imaginaries, i, changes))
+  }
 
   size = reals.size
   if size < lanes {
@@ -88,6 +141,10 @@ pub simd fn interleave<T: Float + Ordered>(
 
   specialize_flag(reverse_reals, reverse => specialize(imaginary_change, fixed => {
     each_row(size, slot >> 1, 1, at => {
+      invariant every i in 0..2 * min(at, size) {
+        identical(pairs[i], interleaved_item(reals, imaginaries, i, changes))
+      }
+
       real = load(reals, position(at, lanes, size, reverse))
       imaginary = changed(load(imaginaries, position(at, lanes, size, fixed.reverse)), Change {
         negate: fixed.negate,
@@ -119,6 +176,8 @@ pub simd fn extract<T: Float + Ordered, offset>(
 ) {
   require pairs.size == 2 * line.size, offset <= 1
 
+  claim every i in 0..line.size { identical(line[i], extracted_item(pairs, offset, i, change)) }
+
   size = line.size
   if size < lanes {
     for i in 0..size {
@@ -130,6 +189,10 @@ pub simd fn extract<T: Float + Ordered, offset>(
 
   specialize(change, fixed => {
     write_rows(edit line, slot, 1, at => {
+      invariant every i in 0..min(at, size) {
+        identical(line[i], extracted_item(pairs, offset, i, change))
+      }
+
       first = 2 * position(at, lanes, size, fixed.reverse)
       (low, high) = (load(pairs, first), load(pairs, first + lanes))
       var row = [T(0); lanes]
@@ -144,6 +207,8 @@ pub simd fn extract<T: Float + Ordered, offset>(
 }
 
 pub simd fn clear<T: Float + Ordered>(edit values: [T], slot: Int) {
+  claim every i in 0..values.size { identical(values[i], T(0)) }
+
   if values.size < lanes {
     values.fill(0)
   } else {
@@ -209,7 +274,7 @@ inline fn rows_are_near<T: Float + Ordered>(
   slot: Int,
   unit: Int,
   tolerance: T,
-  other: fn(Size) -> Row<T>,
+  other: fn(Int) -> Row<T>,
 ) -> Bool {
   require a.size >= lanes, 1 <= unit <= 2
 
@@ -234,7 +299,7 @@ inline fn write_rows<T: Float + Ordered>(
   edit to: [T],
   slot: Int,
   unit: Int,
-  row: fn(Size) -> Row<T>,
+  row: fn(Int) -> Row<T>,
 ) {
   require to.size >= lanes, 1 <= unit <= 2
 
@@ -243,7 +308,7 @@ inline fn write_rows<T: Float + Ordered>(
 
 // Visits the starts of rows that cover `size` items, and are multiples of `unit`. The first and the
 // last row overlap the others, so that those can be in step with `slot`.
-inline fn each_row(size: Size, slot: Int, unit: Int, visit: fn(Size)) {
+inline fn each_row(size: Size, slot: Int, unit: Int, visit: fn(Int)) {
   require size >= lanes, 1 <= unit <= 2
 
   visit(0)
@@ -286,6 +351,8 @@ pub inline fn part_of<T>(line: [T], at: Int, size: Size, reverse: Bool) -> [T] {
 inline fn load<T: Float + Ordered>(from: [T], at: Int) -> Row<T> {
   require 0 <= at <= from.size - lanes
 
+  claim every k in 0..lanes { identical(result[k], from[at + k]) }
+
   var row = [T(0); lanes]
   for k in 0..lanes { row[k] = from[at + k] }
   row
@@ -293,6 +360,10 @@ inline fn load<T: Float + Ordered>(from: [T], at: Int) -> Row<T> {
 
 inline fn store<T: Float + Ordered>(row: Row<T>, edit to: [T], at: Int) {
   require 0 <= at <= to.size - lanes
+
+  claim every i in 0..to.size {
+    identical(to[i], if at <= i < at + lanes { row[i - at] } else { (old to)[i] })
+  }
 
   // Stores wait for their cache lines in turn, but prefetches don't.
   floats_per_line = if T.float_bits() == 32 { 16 } else { 8 }
@@ -302,6 +373,8 @@ inline fn store<T: Float + Ordered>(row: Row<T>, edit to: [T], at: Int) {
 }
 
 inline fn changed<T: Float + Ordered>(row: Row<T>, change: Change) -> Row<T> {
+  claim every k in 0..lanes { identical(result[k], line_item(row, k, change)) }
+
   var out = row
   for k in 0..lanes {
     out[k] = signed(row[position(k, 1, lanes, change.reverse)], change.negate)
@@ -311,6 +384,8 @@ inline fn changed<T: Float + Ordered>(row: Row<T>, change: Change) -> Row<T> {
 }
 
 inline fn pairs_changed<T: Float + Ordered>(row: Row<T>, change: Change) -> Row<T> {
+  claim every k in 0..lanes { identical(result[k], pairs_item(row, k, change)) }
+
   var out = row
   if change.reverse {
     for k in 0..lanes { out[k] = row[k ^ (lanes - 2)] }

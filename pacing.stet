@@ -1,13 +1,23 @@
 // Runs the vector loops on the caller's thread. threading.stet has the other way to run them.
 
-import ./kernels { Change, Changes, position }
+import ./kernels {
+  Change, Changes, extracted_item, interleaved_item, line_item, pairs_item, position,
+}
 import ./places { Run, imaginaries_of, pairs_of, reals_of }
 
 // A way to run each of the vector loops. It's a trait so that the calls which never use threads
 // can be proved not to allocate, and don't link the threads' runtime into a program.
 pub trait Pace {
   copy_line<T: Float + Ordered>(self, from: [T], edit to: [T], slot: Int, change: Change)
+    proved require from.size == to.size
+    claim every i in 0..to.size { identical(to[i], line_item(from, i, change)) }
+
   copy_pairs<T: Float + Ordered>(self, pairs: [T], edit output: [T], to: Run, change: Change)
+    proved require to.parts is :interleaved, to.fits(output.size), pairs.size == 2 * to.count
+    claim to.is_all_that_changed(old output, output)
+    claim every i in 0..2 * to.count {
+      identical(output[to.real_start + i], pairs_item(pairs, i, change))
+    }
 
   interleave<T: Float + Ordered>(
     self,
@@ -17,8 +27,25 @@ pub trait Pace {
     to: Run,
     changes: Changes,
   )
+    proved require from.parts is not :interleaved, from.fits(input.size), not changes.real.negate
+    proved require to.parts is :interleaved, to.fits(output.size), from.count == to.count
+    claim to.is_all_that_changed(old output, output)
+    claim every i in 0..2 * to.count {
+      identical(
+        output[to.real_start + i],
+        interleaved_item(reals_of(input, from), imaginaries_of(input, from), i, changes),
+      )
+    }
 
   deinterleave<T: Float + Ordered>(self, pairs: [T], edit output: [T], to: Run, changes: Changes)
+    proved require to.parts is not :interleaved, to.fits(output.size), pairs.size == 2 * to.count
+    claim to.is_all_that_changed(old output, output)
+    claim every i in 0..to.count {
+      identical(output[to.real_start + i], extracted_item(pairs, 0, i, changes.real))
+    }
+    claim every i in 0..to.count {
+      identical(output[to.imaginary_start + i], extracted_item(pairs, 1, i, changes.imaginary))
+    }
 
   lines_are_mirrored<T: Float + Ordered>(
     self,
@@ -96,6 +123,9 @@ pub AtOnce is Pace {
     }
 
     for first in 0..to.count by block_size {
+      invariant is_extracted(pairs, 0, first, output, to.real_start, changes.real)
+      invariant is_extracted(pairs, 1, first, output, to.imaginary_start, changes.imaginary)
+
       block = pairs[2 * first..2 * min(first + block_size, to.count)]
       extract_block<T, 0>(block, first, edit reals_of(edit output, to), to.real_start, changes.real)
       extract_block<T, 1>(
@@ -127,6 +157,25 @@ pub AtOnce is Pace {
     tolerance: T,
   ) -> Bool {
     kernels.pairs_are_mirrored(a, b, slot, tolerance)
+  }
+}
+
+// Whether the line at `start` has its numbers from the first `done` pairs.
+spec fn is_extracted<T: Float + Ordered>(
+  pairs: [T],
+  offset: Int,
+  done: Int,
+  output: [T],
+  start: Int,
+  change: Change,
+) -> Bool {
+  require 0 <= offset <= 1, 0 <= start, start + pairs.size / 2 <= output.size
+
+  count = pairs.size / 2
+  every i in 0..count {
+    if (if change.reverse { count - 1 - i } else { i }) < done {
+      identical(output[start + i], extracted_item(pairs, offset, i, change))
+    }
   }
 }
 

@@ -35,6 +35,11 @@ pub spec fn Run.fits(self, size: Int) -> Bool {
   @real_start + @count <= @imaginary_start <= size - @count
 }
 
+pub spec fn Run.is_all_that_changed<T: Float + Ordered>(self, before: [T], after: [T]) -> Bool {
+  before.size == after.size
+    and every slot in 0..after.size { @has(slot) or identical(after[slot], before[slot]) }
+}
+
 pub type Frequency = Int where 0 <= it <= 1 << 46
 
 // Where a layout keeps the numbers of a spectrum of one length. A half layout's negative

@@ -1,6 +1,7 @@
 // Works on many bins at once, by choosing the vector loop that suits their layout.
 
 import ./kernels { Change, Changes, part_of }
+import ./layouts { Part }
 import ./pacing { Pace }
 import ./places { Run, imaginaries_of, pairs_of, reals_of }
 
@@ -14,6 +15,18 @@ pub inline fn transfer<T: Float + Ordered>(
   pace: any Pace,
 ) {
   require from.count == to.count
+  proved require from.fits(input.size), to.fits(output.size)
+
+  claim to.is_all_that_changed(old output, output)
+  claim every index in 0..to.count {
+    every part: Part {
+      item = input[from.slot(if change.reverse { to.count - 1 - index } else { index }, part)]
+      identical(
+        output[to.slot(index, part)],
+        if change.negate and part is :imaginary { -item } else { item },
+      )
+    }
+  }
 
   is_one_backward = (from.parts is :split_reversed) != (to.parts is :split_reversed)
   changes = Changes {

@@ -1,7 +1,8 @@
 // Moves a spectrum from one layout to another.
 
 import ./kernels { Change, signed }
-import ./layouts { Layout }
+import ./layouts { Layout, Part }
+import ./model
 import ./pacing { Pace }
 import ./places { Places }
 import ./runs
@@ -20,6 +21,9 @@ pub inline fn convert<T: Float + Ordered>(
   pace: any Pace,
 ) {
   require from.length == to.length
+  proved require input.size == from.size(), output.size == to.size()
+
+  claim model.is_conversion(input, from.layout, output, to.layout, to.length)
 
   (real, imaginary) = from.dc().get(input)
   to.dc().set(edit output, real, imaginary)
@@ -58,6 +62,32 @@ inline fn convert_side<T: Float + Ordered>(
   change: Change,
   pace: any Pace,
 ) {
+  proved require from.length == to.length,
+    to.length > 1,
+    input.size == from.size(),
+    output.size == to.size()
+  proved require not (writes_negative and to.layout.is_half())
+
+  spec reads_mirror = writes_negative != (from.layout.sign != to.layout.sign)
+  proved require reads_negative == (reads_mirror and not from.layout.is_half())
+  proved require change.negate == (reads_mirror and from.layout.is_half())
+  proved require change.reverse == (reads_negative != writes_negative)
+
+  claim every bin in 0..to.length {
+    every part: Part {
+      if to.layout.slot(to.length, bin, part) is some(slot) {
+        identical(
+          output[slot],
+          if bin > 0 and (2 * bin > to.length) == writes_negative {
+            model.converted_number(input, from.layout, to.layout, to.length, bin, part)
+          } else {
+            (old output)[slot]
+          },
+        )
+      }
+    }
+  }
+
   // Nyquist is its own mirror, so it's never conjugated, and it's filled with the positive side.
   if from.is_odd() or not writes_negative {
     (real, imaginary) = from.end(reads_negative).get(input)

@@ -6,6 +6,7 @@ import ./converting
 import ./identifying
 import ./layouts
 import ./mirroring
+import ./model
 import ./pacing { AtOnce, Pace }
 import ./places { Places }
 import ./resizing
@@ -65,7 +66,7 @@ pub fn convert<T: Float + Ordered>(
   // A well-formed call is only ever refused on its way into a half layout.
   spec is_well_formed = input.size == from.size(length) and tolerance >= 0
   claim if not to.is_half() { succeeds == is_well_formed }
-  claim if succeeds { result.size == to.size(length) }
+  claim if succeeds { model.is_conversion(input, from, result, to, length) }
 
   check_input(input, from, length, tolerance)  // A wrong length mustn't get as far as allocating.
   var output = List.filled(to.size(length), T(0))
@@ -87,6 +88,7 @@ pub fn convert_into<T: Float + Ordered>(
   spec is_well_formed =
     input.size == from.size(length) and output.size == to.size(length) and tolerance >= 0
   claim if not to.is_half() { succeeds == is_well_formed }
+  claim if succeeds { model.is_conversion(input, from, output, to, length) }
   claim if fails { identical(output, old output) }
   claim never allocates
 

@@ -8,6 +8,8 @@
 // on a cache line, so each loop is told the `slot` at which its output begins in that list, and
 // keeps its rows in step with it. A wrong `slot` only costs time.
 
+import ./model { is_within }
+
 const lanes = 16
 const lines_ahead = 4  // How many cache lines ahead of a store to prefetch.
 
@@ -62,6 +64,24 @@ pub spec fn extracted_item<T: Float + Ordered>(
 
   item = pairs[offset + if change.reverse { pairs.size - 2 - 2 * i } else { 2 * i }]
   if change.negate { -item } else { item }
+}
+
+// Whether `a` is near `b` backward, or with `negate`, near the negative of that.
+pub spec fn mirrors_line<T: Float + Ordered>(a: [T], b: [T], negate: Bool, tolerance: T) -> Bool {
+  require a.size == b.size
+
+  every i in 0..a.size {
+    is_within(a[i], line_item(b, i, Change { reverse: true, negate }), tolerance)
+  }
+}
+
+// Whether `a` is near the conjugates of `b`'s pairs, taken backward.
+pub spec fn mirrors_pairs<T: Float + Ordered>(a: [T], b: [T], tolerance: T) -> Bool {
+  require a.size == b.size, a.size % 2 == 0
+
+  every i in 0..a.size {
+    is_within(a[i], pairs_item(b, i, Change { reverse: true, negate: true }), tolerance)
+  }
 }
 
 pub simd fn copy_line<T: Float + Ordered>(from: [T], edit to: [T], slot: Int, change: Change) {
@@ -216,7 +236,6 @@ pub simd fn clear<T: Float + Ordered>(edit values: [T], slot: Int) {
   }
 }
 
-// Whether `a` is near `b` backward, or with `negate`, near the negative of that.
 pub simd fn lines_are_mirrored<T: Float + Ordered>(
   a: [T],
   b: [T],
@@ -225,6 +244,8 @@ pub simd fn lines_are_mirrored<T: Float + Ordered>(
   tolerance: T,
 ) -> Bool {
   require a.size == b.size
+
+  claim result == mirrors_line(a, b, negate, tolerance)
 
   size = a.size
   if size < lanes {
@@ -235,15 +256,9 @@ pub simd fn lines_are_mirrored<T: Float + Ordered>(
     return true
   }
 
-  specialize_flag(negate, fixed => {
-    rows_are_near(a, slot, 1, tolerance, at => changed(load(b, size - lanes - at), Change {
-      reverse: true,
-      negate: fixed,
-    }))
-  })
+  specialize_flag(negate, fixed => rows_are_mirrored(a, b, slot, 1, fixed, tolerance))
 }
 
-// Whether `a` is near the conjugates of `b`'s pairs, taken backward.
 pub simd fn pairs_are_mirrored<T: Float + Ordered>(
   a: [T],
   b: [T],
@@ -251,6 +266,8 @@ pub simd fn pairs_are_mirrored<T: Float + Ordered>(
   tolerance: T,
 ) -> Bool {
   require a.size == b.size, a.size % 2 == 0
+
+  claim result == mirrors_pairs(a, b, tolerance)
 
   size = a.size
   if size < lanes {
@@ -263,36 +280,70 @@ pub simd fn pairs_are_mirrored<T: Float + Ordered>(
     return true
   }
 
-  rows_are_near(a, slot, 2, tolerance, at => pairs_changed(load(b, size - lanes - at), Change {
-    reverse: true,
-    negate: true,
-  }))
+  rows_are_mirrored(a, b, slot, 2, true, tolerance)
 }
 
-inline fn rows_are_near<T: Float + Ordered>(
+// Compares lines if `unit` is 1, and pairs if it's 2.
+inline fn rows_are_mirrored<T: Float + Ordered>(
   a: [T],
+  b: [T],
   slot: Int,
   unit: Int,
+  negate: Bool,
   tolerance: T,
-  other: fn(Int) -> Row<T>,
 ) -> Bool {
   require a.size >= lanes, 1 <= unit <= 2
+  proved require a.size == b.size, unit == 1 or a.size % 2 == 0
+
+  claim result == is_mirrored_up_to(a, b, a.size, unit, negate, tolerance)
+
+  change = Change { reverse: true, negate }
 
   // The marks are floats so that their lanes are as wide as the rows'.
   var misses = [T(0); lanes]
   each_row(a.size, slot, unit, at => {
-    (row, other_row) = (load(a, at), other(at))
+    invariant unit == 1 or at % 2 == 0
+    invariant if every k in 0..lanes { misses[k] == 0 } {
+      is_mirrored_up_to(a, b, min(at, a.size), unit, negate, tolerance)
+    } else {
+      not is_mirrored_up_to(a, b, a.size, unit, negate, tolerance)
+    }
+
+    (row, other) = (load(a, at), load(b, a.size - lanes - at))
+    mirror = if unit == 1 { changed(other, change) } else { pairs_changed(other, change) }
     for k in 0..lanes {
-      misses[k] = if is_near(row[k], other_row[k], tolerance) { misses[k] } else { T(1) }
+      misses[k] = if is_near(row[k], mirror[k], tolerance) { misses[k] } else { T(1) }
     }
   })
 
   var found: u32 = 0
   for k in 0..lanes {
+    invariant (found == 0) == every j in 0..k { misses[j] == 0 }
+
     found |= if misses[k] != 0 { u32(1) << k } else { 0 }
   }
 
   found == 0
+}
+
+spec fn is_mirrored_up_to<T: Float + Ordered>(
+  a: [T],
+  b: [T],
+  end: Int,
+  unit: Int,
+  negate: Bool,
+  tolerance: T,
+) -> Bool {
+  require end <= a.size, a.size == b.size, unit == 1 or a.size % 2 == 0
+
+  change = Change { reverse: true, negate }
+  every i in 0..end {
+    is_within(
+      a[i],
+      if unit == 1 { line_item(b, i, change) } else { pairs_item(b, i, change) },
+      tolerance,
+    )
+  }
 }
 
 inline fn write_rows<T: Float + Ordered>(
@@ -330,6 +381,8 @@ inline fn specialize_flag<R>(flag: Bool, f: fn(Bool) -> R) -> R {
 
 // A NaN is near nothing. The `==` is for equal infinities, whose difference is a NaN.
 pub inline fn is_near<T: Float + Ordered>(a: T, b: T, tolerance: T) -> Bool {
+  claim result == is_within(a, b, tolerance)
+
   (a == b) | ((a - b).abs() <= tolerance)
 }
 

@@ -63,3 +63,10 @@ pub spec fn is_conversion<T: Float + Ordered>(
     }
   }
 }
+
+// A NaN is within no tolerance of anything, and equal infinities are within every one.
+pub spec fn is_within<T: Float + Ordered>(a: T, b: T, tolerance: T) -> Bool {
+  opaque
+
+  a == b or (a - b).abs() <= tolerance
+}

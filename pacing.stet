@@ -55,8 +55,12 @@ pub trait Pace {
     negate: Bool,
     tolerance: T,
   ) -> Bool
+    proved require a.size == b.size
+    claim result == kernels.mirrors_line(a, b, negate, tolerance)
 
   pairs_are_mirrored<T: Float + Ordered>(self, a: [T], b: [T], slot: Int, tolerance: T) -> Bool
+    proved require a.size == b.size, a.size % 2 == 0
+    claim result == kernels.mirrors_pairs(a, b, tolerance)
 }
 
 pub data AtOnce {}

@@ -2,6 +2,7 @@
 
 import ./kernels { Change, Changes, part_of }
 import ./layouts { Part }
+import ./model { conjugate, is_within }
 import ./pacing { Pace }
 import ./places { Run, imaginaries_of, pairs_of, reals_of }
 
@@ -23,7 +24,7 @@ pub inline fn transfer<T: Float + Ordered>(
       item = input[from.slot(if change.reverse { to.count - 1 - index } else { index }, part)]
       identical(
         output[to.slot(index, part)],
-        if change.negate and part is :imaginary { -item } else { item },
+        if change.negate { conjugate(item, part) } else { item },
       )
     }
   }
@@ -127,8 +128,25 @@ pub inline fn are_mirrored<T: Float + Ordered>(
   pace: any Pace,
 ) -> Bool {
   require a.parts == b.parts, a.count == b.count
+  proved require a.fits(values.size), b.fits(values.size)
+
+  claim result == every index in 0..a.count {
+    every part: Part {
+      is_within(
+        values[a.slot(index, part)],
+        conjugate(values[b.slot(a.count - 1 - index, part)], part),
+        tolerance,
+      )
+    }
+  }
 
   if a.parts is :interleaved {
+    // Each float of the pairs is one part of some bin.
+    prove every i in 0..2 * a.count {
+      part: Part = if i % 2 == 0 { :real } else { :imaginary }
+      identical(pairs_of(values, a)[i], values[a.slot(i / 2, part)])
+    }
+
     return pace.pairs_are_mirrored(
       pairs_of(values, a),
       pairs_of(values, b),
@@ -138,6 +156,14 @@ pub inline fn are_mirrored<T: Float + Ordered>(
   }
 
   (imaginaries, mirrors) = (imaginaries_of(values, a), imaginaries_of(values, b))
+
+  // Each float of the lines is one part of some bin.
+  prove every i in 0..a.count {
+    index = if a.parts is :split { i } else { a.count - 1 - i }
+    identical(reals_of(values, a)[i], values[a.slot(i, :real)])
+      and identical(imaginaries[i], values[a.slot(index, :imaginary)])
+  }
+
   pace.lines_are_mirrored(reals_of(values, a), reals_of(values, b), a.real_start, false, tolerance)
     and pace.lines_are_mirrored(imaginaries, mirrors, a.imaginary_start, true, tolerance)
 }

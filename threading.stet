@@ -1,7 +1,10 @@
 // Runs the vector loops on several threads, by cutting a long line into pieces.
 
+part proofs/threading
+
 import parallel
-import ./kernels { Change, Changes, part_of }
+import ./kernels { Change, Changes, line_item, pairs_item, part_of }
+import ./model { is_within }
 import ./pacing { Pace }
 import ./places { Run, imaginaries_of, pairs_of, reals_of }
 
@@ -73,6 +76,7 @@ pub Threaded is Pace {
     negate: Bool,
     tolerance: T,
   ) -> Bool {
+    proof line_pieces_cover(a, b, @piece_size, negate, tolerance)
     @all(a, (at, piece) => {
       mirror = part_of(b, at, piece.size, true)
       kernels.lines_are_mirrored(piece, mirror, slot + at, negate, tolerance)
@@ -80,6 +84,7 @@ pub Threaded is Pace {
   }
 
   fn pairs_are_mirrored<T: Float + Ordered>(self, a: [T], b: [T], slot: Int, tolerance: T) -> Bool {
+    proof pair_pieces_cover(a, b, @piece_size, tolerance)
     @all(a, (at, piece) => {
       kernels.pairs_are_mirrored(piece, part_of(b, at, piece.size, true), slot + at, tolerance)
     })

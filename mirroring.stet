@@ -1,6 +1,7 @@
 // Decides whether a spectrum is mirrored, as a real signal's is.
 
 import ./kernels { is_near }
+import ./model { is_mirrored_at }
 import ./pacing { Pace }
 import ./places { Frequency, Places, Slots }
 import ./runs
@@ -13,6 +14,13 @@ pub inline fn first_unmirrored_bin<T: Float + Ordered>(
   tolerance: T,
   pace: any Pace,
 ) -> Size? {
+  proved require values.size == places.size(), tolerance >= 0
+
+  claim match result {
+    some(bin) => model.is_first_unmirrored(values, places.layout, places.length, bin, tolerance)
+    none => model.is_mirrored(values, places.layout, places.length, tolerance)
+  }
+
   if not is_real(values, places.dc(), tolerance) { return 0 }
   if places.length == 1 { return none }
 
@@ -31,6 +39,10 @@ pub inline fn is_highest_mirrored<T: Float + Ordered>(
   places: Places,
   tolerance: T,
 ) -> Bool {
+  proved require values.size == places.size(), tolerance >= 0, places.length > 1
+
+  claim result == is_mirrored_at(values, places.layout, places.length, places.highest(), tolerance)
+
   if not places.is_odd() { return is_real(values, places.end(false), tolerance) }
 
   // A half layout stores just one of the two, and so they can't disagree.
@@ -43,6 +55,12 @@ inline fn are_inner_bins_mirrored<T: Float + Ordered>(
   tolerance: T,
   pace: any Pace,
 ) -> Bool {
+  proved require values.size == places.size()
+
+  claim result == every frequency in 1..places.highest() {
+    is_mirrored_at(values, places.layout, places.length, frequency, tolerance)
+  }
+
   if places.layout.is_half() or places.highest() < 2 { return true }
 
   runs.are_mirrored(values, places.run(false), places.run(true), tolerance, pace)
@@ -59,6 +77,12 @@ inline fn is_mirrored<T: Float + Ordered>(
   frequency: Frequency,
   tolerance: T,
 ) -> Bool {
+  proved require values.size == places.size(),
+    not places.layout.is_half(),
+    0 < 2 * frequency < places.length
+
+  claim result == is_mirrored_at(values, places.layout, places.length, frequency, tolerance)
+
   (real, imaginary) = places.bin(frequency, false).get(values)
   (mirror_real, mirror_imaginary) = places.bin(frequency, true).get(values)
   is_near(real, mirror_real, tolerance) and is_near(imaginary, -mirror_imaginary, tolerance)

@@ -70,3 +70,78 @@ pub spec fn is_within<T: Float + Ordered>(a: T, b: T, tolerance: T) -> Bool {
 
   a == b or (a - b).abs() <= tolerance
 }
+
+// Whether a frequency is the conjugate of its negative, within the tolerance in each part. DC and
+// Nyquist are their own negatives, so they have to be real.
+pub spec fn is_mirrored_at<T: Float + Ordered>(
+  values: [T],
+  layout: Layout,
+  length: Length,
+  frequency: Int,
+  tolerance: T,
+) -> Bool {
+  require values.size == layout.size(length), 0 <= 2 * frequency <= length
+
+  if frequency == mirror(length, frequency) {
+    return number(values, layout, length, frequency, :imaginary).abs() <= tolerance
+  }
+
+  // A half layout stores just one of the two, and so they can't disagree.
+  layout.is_half() or every part: Part {
+    is_within(
+      number(values, layout, length, frequency, part),
+      conjugate(number(values, layout, length, length - frequency, part), part),
+      tolerance,
+    )
+  }
+}
+
+pub spec fn is_mirrored<T: Float + Ordered>(
+  values: [T],
+  layout: Layout,
+  length: Length,
+  tolerance: T,
+) -> Bool {
+  require values.size == layout.size(length)
+
+  every frequency in 0..length / 2 + 1 {
+    is_mirrored_at(values, layout, length, frequency, tolerance)
+  }
+}
+
+// Whether this is the lowest bin that isn't mirrored.
+pub spec fn is_first_unmirrored<T: Float + Ordered>(
+  values: [T],
+  layout: Layout,
+  length: Length,
+  bin: Int,
+  tolerance: T,
+) -> Bool {
+  values.size == layout.size(length)
+    and 0 <= 2 * bin <= length
+    and not is_mirrored_at(values, layout, length, bin, tolerance)
+    and every lower in 0..bin { is_mirrored_at(values, layout, length, lower, tolerance) }
+}
+
+// Whether `to` is a kind of layout that stores fewer numbers than `from` does.
+pub spec fn is_fold(from: Layout, to: Layout) -> Bool { fullness(to) < fullness(from) }
+
+pub spec fn can_convert<T: Float + Ordered>(
+  input: [T],
+  from: Layout,
+  to: Layout,
+  length: Length,
+  tolerance: T,
+) -> Bool {
+  require input.size == from.size(length)
+
+  not is_fold(from, to) or is_mirrored(input, from, length, tolerance)
+}
+
+spec fn fullness(layout: Layout) -> Int {
+  match layout.bins {
+    :full | :centered | :centered_nyquist_last => 2
+    :half => 1
+    :half_compact | :half_tucked => 0
+  }
+}

@@ -15,6 +15,7 @@ pub fn call_in_f32(
   spectrum.resize_into(input, from, length, edit output, new_length, tolerance)
   _ = spectrum.convert(input, from, to, length, tolerance)
   _ = spectrum.resize(input, from, length, new_length, tolerance)
+  spectrum.check_mirrored(input, from, length, tolerance)
 }
 
 pub fn call_in_f64(
@@ -30,4 +31,5 @@ pub fn call_in_f64(
   spectrum.resize_into(input, from, length, edit output, new_length, tolerance)
   _ = spectrum.convert(input, from, to, length, tolerance)
   _ = spectrum.resize(input, from, length, new_length, tolerance)
+  spectrum.check_mirrored(input, from, length, tolerance)
 }

@@ -63,9 +63,13 @@ pub fn convert<T: Float + Ordered>(
   length: Length,
   tolerance: T = 0,
 ) -> List<T> fails Problem {
-  // A well-formed call is only ever refused on its way into a half layout.
+  // A well-formed call is refused just when it would fold a spectrum that isn't mirrored.
   spec is_well_formed = input.size == from.size(length) and tolerance >= 0
-  claim if not to.is_half() { succeeds == is_well_formed }
+  claim succeeds == (is_well_formed and model.can_convert(input, from, to, length, tolerance))
+  claim if fails :not_mirrored(bin) {
+    model.is_first_unmirrored(input, from, length, bin, tolerance)
+  }
+
   claim if succeeds { model.is_conversion(input, from, result, to, length) }
 
   check_input(input, from, length, tolerance)  // A wrong length mustn't get as far as allocating.
@@ -84,10 +88,14 @@ pub fn convert_into<T: Float + Ordered>(
   length: Length,
   tolerance: T = 0,
 ) fails Problem {
-  // A well-formed call is only ever refused on its way into a half layout.
+  // A well-formed call is refused just when it would fold a spectrum that isn't mirrored.
   spec is_well_formed =
     input.size == from.size(length) and output.size == to.size(length) and tolerance >= 0
-  claim if not to.is_half() { succeeds == is_well_formed }
+  claim succeeds == (is_well_formed and model.can_convert(input, from, to, length, tolerance))
+  claim if fails :not_mirrored(bin) {
+    model.is_first_unmirrored(input, from, length, bin, tolerance)
+  }
+
   claim if succeeds { model.is_conversion(input, from, output, to, length) }
   claim if fails { identical(output, old output) }
   claim never allocates
@@ -181,6 +189,14 @@ pub fn check_mirrored<T: Float + Ordered>(
   length: Length,
   tolerance: T = 0,
 ) fails Problem {
+  spec is_well_formed = input.size == layout.size(length) and tolerance >= 0
+  claim succeeds == (is_well_formed and model.is_mirrored(input, layout, length, tolerance))
+  claim if fails :not_mirrored(bin) {
+    model.is_first_unmirrored(input, layout, length, bin, tolerance)
+  }
+
+  claim never allocates
+
   check_input(input, layout, length, tolerance)
   check_mirror(input, Places(layout, length), tolerance, AtOnce {})
 }

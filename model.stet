@@ -145,3 +145,54 @@ spec fn fullness(layout: Layout) -> Int {
     :half_compact | :half_tucked => 0
   }
 }
+
+// One part of a bin, once the spectrum has been padded or trimmed.
+pub spec fn resized_number<T: Float + Ordered>(
+  input: [T],
+  layout: Layout,
+  length: Length,
+  new_length: Length,
+  bin: Int,
+  part: Part,
+) -> T {
+  require input.size == layout.size(length), 0 <= bin < new_length
+
+  if new_length == length { return number(input, layout, length, bin, part) }
+
+  is_negative = 2 * bin > new_length
+  frequency = if is_negative { new_length - bin } else { bin }
+  shorter = min(length, new_length)
+  if 2 * frequency > shorter { return 0 }
+
+  above = number(input, layout, length, frequency, part)
+  below = number(input, layout, length, mirror(length, frequency), part)
+  if 2 * frequency < shorter {
+    return if is_negative { below } else { above }
+  }
+
+  // This is the shorter length's Nyquist, which in a half layout is real.
+  if layout.is_half() and part is :imaginary { return 0 }
+  if new_length < length { return above + below }
+  if is_negative and not can_halve(above) { above - above / 2 } else { above / 2 }
+}
+
+// This is only false of a NaN, and of some numbers whose halves underflow.
+pub spec fn can_halve<T: Float + Ordered>(x: T) -> Bool { x / 2 + x / 2 == x }
+
+pub spec fn is_resizing<T: Float + Ordered>(
+  input: [T],
+  layout: Layout,
+  length: Length,
+  output: [T],
+  new_length: Length,
+) -> Bool {
+  input.size == layout.size(length)
+    and output.size == layout.size(new_length)
+    and every bin in 0..new_length {
+      every part: Part {
+        if layout.slot(new_length, bin, part) is some(slot) {
+          identical(output[slot], resized_number(input, layout, length, new_length, bin, part))
+        }
+      }
+    }
+}

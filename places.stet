@@ -109,6 +109,20 @@ pub inline fn Places.run(self, is_negative: Bool) -> Run {
     }
   }
 
+  // No other bin is in it.
+  claim every bin in 0..@length {
+    every part: Part {
+      if @layout.slot(@length, bin, part) is some(slot) {
+        index = bin - @first_bin(is_negative)
+        if 0 <= index < result.count {
+          slot == result.slot(index, part)
+        } else {
+          not result.has(slot)
+        }
+      }
+    }
+  }
+
   if @highest() < 2 {
     return Run { parts: @layout.parts, count: 0, real_start: 0, imaginary_start: 0 }
   }

@@ -1,5 +1,7 @@
 // Pads and trims a spectrum at its highest frequencies.
 
+import ./layouts { Part }
+import ./model { resized_number }
 import ./pacing { Pace }
 import ./places { Places }
 import ./runs
@@ -13,6 +15,11 @@ pub inline fn resize<T: Float + Ordered>(
   is_zeroed: Bool,
   pace: any Pace,
 ) {
+  proved require from.layout == to.layout, input.size == from.size(), output.size == to.size()
+  proved require not is_zeroed or every slot in 0..output.size { identical(output[slot], T(0)) }
+
+  claim model.is_resizing(input, from.layout, from.length, output, to.length)
+
   if to.length == from.length {
     output.copy_from(input)
     return
@@ -40,6 +47,34 @@ inline fn resize_side<T: Float + Ordered>(
   is_zeroed: Bool,
   pace: any Pace,
 ) {
+  proved require from.layout == to.layout, input.size == from.size(), output.size == to.size()
+  proved require to.length != from.length, to.length > 1, not (is_negative and to.layout.is_half())
+
+  claim every bin in 0..to.length {
+    every part: Part {
+      if to.layout.slot(to.length, bin, part) is some(slot) {
+        frequency = if is_negative { to.length - bin } else { bin }
+        identical(
+          output[slot],
+          if 0 < frequency < min(from.highest(), to.highest()) {
+            model.number(
+              input,
+              from.layout,
+              from.length,
+              from.bin_number(frequency, is_negative),
+              part,
+            )
+          } else if to.length > from.length
+              and (frequency == to.highest() or 0 < frequency < to.highest() and not is_zeroed) {
+            T(0)
+          } else {
+            (old output)[slot]
+          },
+        )
+      }
+    }
+  }
+
   if to.highest() > 1 {
     runs.resize(
       input,
@@ -62,6 +97,24 @@ inline fn resize_highest<T: Float + Ordered>(
   edit output: [T],
   to: Places,
 ) {
+  proved require from.layout == to.layout, input.size == from.size(), output.size == to.size()
+  proved require to.length != from.length, to.length > 1, from.length > 1
+
+  claim every bin in 0..to.length {
+    every part: Part {
+      if to.layout.slot(to.length, bin, part) is some(slot) {
+        identical(
+          output[slot],
+          if min(bin, to.length - bin) == min(from.highest(), to.highest()) {
+            resized_number(input, from.layout, from.length, to.length, bin, part)
+          } else {
+            (old output)[slot]
+          },
+        )
+      }
+    }
+  }
+
   shorter = min(from.length, to.length)
   highest = shorter >> 1
   is_nyquist = shorter & 1 == 0

@@ -70,6 +70,26 @@ pub inline fn resize<T: Float + Ordered>(
   is_zeroed: Bool,
   pace: any Pace,
 ) {
+  proved require from.parts == to.parts, from.fits(input.size), to.fits(output.size)
+
+  claim to.is_all_that_changed(old output, output)
+  claim every index in 0..to.count {
+    every part: Part {
+      source = if is_negative { index + from.count - to.count } else { index }
+      slot = to.slot(index, part)
+      identical(
+        output[slot],
+        if 0 <= source < from.count {
+          input[from.slot(source, part)]
+        } else if is_zeroed {
+          (old output)[slot]
+        } else {
+          T(0)
+        },
+      )
+    }
+  }
+
   if to.parts is :interleaved {
     resize_line(
       pairs_of(input, from),
@@ -109,6 +129,14 @@ inline fn resize_line<T: Float + Ordered>(
   is_zeroed: Bool,
   pace: any Pace,
 ) {
+  claim every i in 0..to.size {
+    source = if is_backward { i + from.size - to.size } else { i }
+    identical(
+      to[i],
+      if 0 <= source < from.size { from[source] } else if is_zeroed { (old to)[i] } else { T(0) },
+    )
+  }
+
   kept = min(from.size, to.size)
   added = to.size - kept
   (kept_start, added_start) = if is_backward { (added, 0) } else { (0, kept) }

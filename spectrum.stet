@@ -129,7 +129,7 @@ pub fn resize<T: Float + Ordered>(
     succeeds == is_well_formed
   }
 
-  claim if succeeds { result.size == layout.size(new_length) }
+  claim if succeeds { model.is_resizing(input, layout, length, result, new_length) }
 
   check_input(input, layout, length, tolerance)
   source = Places(layout, length)
@@ -163,6 +163,7 @@ pub fn resize_into<T: Float + Ordered>(
     succeeds == is_well_formed
   }
 
+  claim if succeeds { model.is_resizing(input, layout, length, output, new_length) }
   claim if fails { identical(output, old output) }
   claim never allocates
 

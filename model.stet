@@ -196,3 +196,22 @@ pub spec fn is_resizing<T: Float + Ordered>(
       }
     }
 }
+
+// Padding a half layout of even length keeps only half of Nyquist's real part. So the imaginary
+// part has to be within the tolerance of zero, and twice that half within the tolerance of the
+// whole.
+pub spec fn can_resize<T: Float + Ordered>(
+  input: [T],
+  layout: Layout,
+  length: Length,
+  new_length: Length,
+  tolerance: T,
+) -> Bool {
+  require input.size == layout.size(length)
+
+  if not layout.is_half() or length % 2 == 1 or new_length <= length { return true }
+
+  nyquist = number(input, layout, length, length / 2, :real)
+  is_mirrored_at(input, layout, length, length / 2, tolerance)
+    and (nyquist.is_nan() or is_within(nyquist / 2 + nyquist / 2, nyquist, tolerance))
+}

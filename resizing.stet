@@ -1,5 +1,6 @@
 // Pads and trims a spectrum at its highest frequencies.
 
+import ./kernels { is_near }
 import ./layouts { Part }
 import ./model { resized_number }
 import ./pacing { Pace }
@@ -153,12 +154,16 @@ inline fn halves<T: Float + Ordered>(x: T) -> (T, T) {
   (half, if half + half == x { half } else { x - half })
 }
 
-// How far Nyquist's real part would move if it were halved and then doubled, which is what padding
-// and trimming do in a half layout. An infinity or a NaN comes back as it was.
-pub inline fn halving_loss<T: Float + Ordered>(input: [T], places: Places) -> T {
+// Whether Nyquist's real part stays within the tolerance if it's halved and then doubled, which is
+// what padding and trimming do in a half layout. A NaN comes back as it was.
+pub inline fn survives_halving<T: Float + Ordered>(
+  input: [T],
+  places: Places,
+  tolerance: T,
+) -> Bool {
   require not places.is_odd()
 
   nyquist = input[places.end(false).real]
-  (above, below) = halves(nyquist)
-  if nyquist.is_finite() { (above - below).abs() } else { 0 }
+  half = nyquist / 2
+  is_near(half + half, nyquist, tolerance) or nyquist.is_nan()
 }

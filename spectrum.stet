@@ -123,12 +123,10 @@ pub fn resize<T: Float + Ordered>(
   new_length: Length,
   tolerance: T = 0,
 ) -> List<T> fails Problem {
-  // A well-formed call is only ever refused when it pads a half layout of even length.
+  // A well-formed call is refused just when it would lose too much of a half layout's Nyquist.
   spec is_well_formed = input.size == layout.size(length) and tolerance >= 0
-  claim if not layout.is_half() or length % 2 == 1 or new_length <= length {
-    succeeds == is_well_formed
-  }
-
+  claim succeeds
+    == (is_well_formed and model.can_resize(input, layout, length, new_length, tolerance))
   claim if succeeds { model.is_resizing(input, layout, length, result, new_length) }
 
   check_input(input, layout, length, tolerance)
@@ -156,13 +154,11 @@ pub fn resize_into<T: Float + Ordered>(
   new_length: Length,
   tolerance: T = 0,
 ) fails Problem {
-  // A well-formed call is only ever refused when it pads a half layout of even length.
+  // A well-formed call is refused just when it would lose too much of a half layout's Nyquist.
   spec is_well_formed =
     input.size == layout.size(length) and output.size == layout.size(new_length) and tolerance >= 0
-  claim if not layout.is_half() or length % 2 == 1 or new_length <= length {
-    succeeds == is_well_formed
-  }
-
+  claim succeeds
+    == (is_well_formed and model.can_resize(input, layout, length, new_length, tolerance))
   claim if succeeds { model.is_resizing(input, layout, length, output, new_length) }
   claim if fails { identical(output, old output) }
   claim never allocates
@@ -275,7 +271,7 @@ inline fn check_nyquist<T: Float + Ordered>(
     fail :not_mirrored(places.highest())
   }
 
-  if resizing.halving_loss(input, places) > tolerance { fail :nyquist_too_small }
+  if not resizing.survives_halving(input, places, tolerance) { fail :nyquist_too_small }
 }
 
 inline fn check_tolerance<T: Float + Ordered>(tolerance: T) fails Problem {

@@ -138,3 +138,34 @@ pub proof fn slots_are_distinct(
   claim layout.slot(length, a, a_part) is none
     or layout.slot(length, a, a_part) != layout.slot(length, b, b_part)
 }
+
+// No slot is left empty.
+pub proof fn slot_is_used(layout: Layout, length: Length, slot: Size) {
+  require slot < layout.size(length)
+
+  claim any bin in 0..length {
+    any part: Part { layout.slot(length, bin, part) == slot }
+  }
+
+  (its_bin, its_part) = number_in(layout, length, slot)
+  prove 0 <= its_bin < length and layout.slot(length, its_bin, its_part) == slot
+}
+
+// The bin and the part that a slot holds.
+spec fn number_in(layout: Layout, length: Length, slot: Size) -> (Int, Part) {
+  real_count = layout.real_slot_count(length)
+  skipped = if layout.bins is :half_compact and slot > 0 { 1 } else { 0 }
+  (rank, is_real) = match layout.parts {
+    :interleaved => ((slot + skipped) / 2, (slot + skipped) % 2 == 0)
+    _ if slot < real_count => (slot, true)
+    :split => (slot - real_count + skipped, false)
+    :split_reversed => (layout.size(length) - 1 - slot + skipped, false)
+  }
+
+  if layout.bins is :half_tucked and rank == 0 and not is_real {
+    return (length / 2, if length % 2 == 0 { :real } else { :imaginary })
+  }
+
+  bin = rank - layout.rank(length, 0)
+  (if bin < 0 { bin + length } else { bin }, if is_real { :real } else { :imaginary })
+}

@@ -1,5 +1,6 @@
 // A generic function is proved for the types that it's called with, so these calls ask for both
 // kinds of float. The package's users can't import this file.
+import ./guarantees
 import ./spectrum { Layout, Length }
 
 pub fn call_in_f32(
@@ -16,6 +17,7 @@ pub fn call_in_f32(
   _ = spectrum.convert(input, from, to, length, tolerance)
   _ = spectrum.resize(input, from, length, new_length, tolerance)
   spectrum.check_mirrored(input, from, length, tolerance)
+  _ = guarantees.convert_and_back(input, from, to, length, tolerance)
 }
 
 pub fn call_in_f64(
@@ -32,4 +34,5 @@ pub fn call_in_f64(
   _ = spectrum.convert(input, from, to, length, tolerance)
   _ = spectrum.resize(input, from, length, new_length, tolerance)
   spectrum.check_mirrored(input, from, length, tolerance)
+  _ = guarantees.convert_and_back(input, from, to, length, tolerance)
 }

@@ -4,7 +4,7 @@
 part proofs/guarantees
 
 import ./layouts { Layout, Length, Part, slot_is_used }
-import ./model { conjugate, is_conversion, is_fold, mirror, number }
+import ./model { can_halve, conjugate, is_conversion, is_fold, is_resizing, mirror, number }
 import ./spectrum
 
 pub fn convert_and_back<T: Float + Ordered>(
@@ -38,6 +38,71 @@ pub fn convert_and_back<T: Float + Ordered>(
   proof converting_back_restores(input, from, there, to, back, length, tolerance)
   back
 }
+
+pub fn pad_and_trim<T: Float + Ordered>(
+  input: [T],
+  layout: Layout,
+  length: Length,
+  new_length: Length,
+  tolerance: T,
+) -> List<T> {
+  require input.size == layout.size(length), new_length >= length, tolerance >= 0
+
+  // Only the padding can be refused.
+  claim succeeds == model.can_resize(input, layout, length, new_length, tolerance)
+
+  // Every float comes back, including the highest frequency's.
+  claim if succeeds {
+    result.size == input.size and every slot in 0..input.size {
+      is_restored(input[slot], result[slot], layout, length, slot, tolerance)
+    }
+  }
+
+  // With no tolerance, a half layout's numbers all come back, or else the call is refused.
+  claim if succeeds and layout.is_half() and tolerance == 0 {
+    every slot in 0..input.size {
+      result[slot] == input[slot] or identical(result[slot], input[slot])
+    }
+  }
+
+  padded = spectrum.resize(input, layout, length, new_length, tolerance)
+  trimmed = spectrum.resize(padded, layout, new_length, length, tolerance)
+  proof trimming_restores(input, layout, length, padded, new_length, trimmed, tolerance)
+  trimmed
+}
+
+// Whether a float has the same bits as before, or is one of the exceptions at Nyquist.
+spec fn is_restored<T: Float + Ordered>(
+  before: T,
+  after: T,
+  layout: Layout,
+  length: Length,
+  slot: Int,
+  tolerance: T,
+) -> Bool {
+  if identical(before, after) { return true }
+  if length % 2 == 1 { return false }
+
+  is_real = layout.slot(length, length / 2, :real) is some(real) and real == slot
+  is_imaginary =
+    layout.slot(length, length / 2, :imaginary) is some(imaginary) and imaginary == slot
+  if layout.is_half() and is_imaginary {
+    return identical(after, T(0)) and before.abs() <= tolerance
+  }
+
+  // All that's left is a value whose half underflows. A whole layout gets it back too, by a fact
+  // about floats that's only tested.
+  (is_real or is_imaginary)
+    and before.is_finite()
+    and not can_halve(before)
+    and if layout.is_half() {
+      model.is_within(after, before, tolerance)
+    } else {
+      identical(after, sum_of_shares(before))
+    }
+}
+
+spec fn sum_of_shares<T: Float + Ordered>(x: T) -> T { x / 2 + (x - x / 2) }
 
 // The prover doesn't know that the two differences have the same size.
 spec fn is_kept<T: Float + Ordered>(before: T, after: T, tolerance: T) -> Bool {

@@ -18,6 +18,7 @@ pub fn call_in_f32(
   _ = spectrum.resize(input, from, length, new_length, tolerance)
   spectrum.check_mirrored(input, from, length, tolerance)
   _ = guarantees.convert_and_back(input, from, to, length, tolerance)
+  _ = guarantees.pad_and_trim(input, from, length, new_length, tolerance)
 }
 
 pub fn call_in_f64(
@@ -35,4 +36,5 @@ pub fn call_in_f64(
   _ = spectrum.resize(input, from, length, new_length, tolerance)
   spectrum.check_mirrored(input, from, length, tolerance)
   _ = guarantees.convert_and_back(input, from, to, length, tolerance)
+  _ = guarantees.pad_and_trim(input, from, length, new_length, tolerance)
 }

@@ -141,3 +141,74 @@ proof fn unfolding_is_mirrored<T: Float + Ordered>(
     }
   }
 }
+
+proof fn trimming_restores<T: Float + Ordered>(
+  input: [T],
+  layout: Layout,
+  length: Length,
+  padded: [T],
+  new_length: Length,
+  trimmed: [T],
+  tolerance: T,
+) {
+  require new_length >= length, is_resizing(input, layout, length, padded, new_length)
+  require is_resizing(padded, layout, new_length, trimmed, length)
+  require model.can_resize(input, layout, length, new_length, tolerance)
+
+  claim every slot in 0..input.size {
+    is_restored(input[slot], trimmed[slot], layout, length, slot, tolerance)
+  }
+
+  prove every bin in 0..length {
+    every part: Part {
+      if layout.slot(length, bin, part) is some(slot) {
+        is_restored(input[slot], trimmed[slot], layout, length, slot, tolerance)
+      }
+    }
+  } by {
+    padding_is_read(input, layout, length, padded, new_length, min(bin, length - bin), part)
+    padding_is_read(
+      input,
+      layout,
+      length,
+      padded,
+      new_length,
+      mirror(new_length, min(bin, length - bin)),
+      part,
+    )
+    halves_add_up(number(input, layout, length, bin, part))
+  }
+
+  prove every slot in 0..input.size {
+    is_restored(input[slot], trimmed[slot], layout, length, slot, tolerance)
+  } by {
+    slot_is_used(layout, length, slot)
+  }
+}
+
+proof fn padding_is_read<T: Float + Ordered>(
+  input: [T],
+  layout: Layout,
+  length: Length,
+  padded: [T],
+  new_length: Length,
+  bin: Size,
+  part: Part,
+) {
+  require is_resizing(input, layout, length, padded, new_length), bin < new_length
+
+  claim if layout.slot(new_length, bin, part) is not none {
+    identical(
+      number(padded, layout, new_length, bin, part),
+      model.resized_number(input, layout, length, new_length, bin, part),
+    )
+  }
+}
+
+proof fn halves_add_up<T: Float + Ordered>(x: T) {
+  claim if can_halve(x) or not x.is_finite() { identical(x / 2 + x / 2, x) }
+  claim if not can_halve(x) and not x.is_finite() { identical(sum_of_shares(x), x) }
+
+  prove x.is_finite() or x.is_nan() or can_halve(x)
+  prove if x.is_nan() { (x / 2).is_nan() and (x / 2 + (x - x / 2)).is_nan() }
+}

@@ -92,6 +92,25 @@ fn check_refusals<T: Float + Ordered>(
   }
 }
 
+// The proofs leave out a whole layout's Nyquist value if its half underflows. That takes a float
+// that's an odd multiple of the smallest, so this tries every such F32, and as many F64s.
+fn check_tiny_nyquists() {
+  for odd in 1..1 << 24 by 2 {
+    check_nyquist(F32.from_bits(u32(odd)))
+    check_nyquist(F64.from_bits((u64(odd) *% 0x9e37_79b9_7f4a_7c15) & ((1 << 53) - 1)))
+  }
+}
+
+fn check_nyquist<T: Float + Ordered>(nyquist: T) {
+  full = Layout { bins: :full }
+  var padded = [T(0); 6], trimmed = [T(0); 4]
+  spectrum.resize_into([0, 0, nyquist, -nyquist], full, 2, edit padded, 3)
+  spectrum.resize_into(padded, full, 3, edit trimmed, 2)
+  if trimmed[2] != nyquist or trimmed[3] != -nyquist {
+    fail Mismatch { what: "trimming {nyquist}" }
+  }
+}
+
 fn check_identify(layout: Layout, length: Length) {
   observed =
     plain.store(plain.transform(spectrum.test_signal<F64>(length)), layout).map(x => F32(x))
@@ -126,6 +145,7 @@ fn main() {
   tucked = Layout { bins: :half_tucked, sign: :positive }
   check_calls<F32>(centered, tucked, 1 << 22)
   check_calls<F64>(tucked, centered, (1 << 22) + 1)
+  check_tiny_nyquists()
   check_identify(centered, 1 << 22)
   check_identify(tucked, (1 << 22) + 1)
   Console.print("the built package agrees with the plain version")

@@ -34,6 +34,8 @@ pub data Layout { bins: Bins, parts: Parts = :interleaved, sign: Sign = :negativ
 
 // Lists every layout that can be described.
 pub fn Layout.all() -> List<Layout> {
+  claim every layout: Layout { result.has(layout) }
+
   var all = List<Layout>()
   for bins in Bins.all {
     for parts in Parts.all {

@@ -11,12 +11,14 @@ pub fn call_in_f32(
   length: Length,
   new_length: Length,
   tolerance: F32,
+  relative_tolerance: F64,
 ) {
   spectrum.convert_into(input, from, edit output, to, length, tolerance)
   spectrum.resize_into(input, from, length, edit output, new_length, tolerance)
   _ = spectrum.convert(input, from, to, length, tolerance)
   _ = spectrum.resize(input, from, length, new_length, tolerance)
   spectrum.check_mirrored(input, from, length, tolerance)
+  _ = spectrum.identify(input, length, relative_tolerance)
   _ = guarantees.convert_and_back(input, from, to, length, tolerance)
   _ = guarantees.pad_and_trim(input, from, length, new_length, tolerance)
 }
@@ -29,12 +31,14 @@ pub fn call_in_f64(
   length: Length,
   new_length: Length,
   tolerance: F64,
+  relative_tolerance: F64,
 ) {
   spectrum.convert_into(input, from, edit output, to, length, tolerance)
   spectrum.resize_into(input, from, length, edit output, new_length, tolerance)
   _ = spectrum.convert(input, from, to, length, tolerance)
   _ = spectrum.resize(input, from, length, new_length, tolerance)
   spectrum.check_mirrored(input, from, length, tolerance)
+  _ = spectrum.identify(input, length, relative_tolerance)
   _ = guarantees.convert_and_back(input, from, to, length, tolerance)
   _ = guarantees.pad_and_trim(input, from, length, new_length, tolerance)
 }

@@ -212,12 +212,28 @@ pub fn identify<T: Float + Ordered>(
   length: Length,
   relative_tolerance: F64 = 1e-3,
 ) -> Identity fails Problem {
+  // A layout is named just if it fits, so there's never a guess.
+  claim succeeds == (relative_tolerance >= 0.0)
+  claim if succeeds {
+    every layout: Layout {
+      names(result, layout) == identifying.fits_layout(observed, layout, length, relative_tolerance)
+    }
+  }
+
   check_tolerance(relative_tolerance)
   matches = identifying.matches(observed, length, relative_tolerance)
   match matches.size {
     0 => :unknown
     1 => :one(matches[0])
     else => :several(matches)
+  }
+}
+
+spec fn names(identity: Identity, layout: Layout) -> Bool {
+  match identity {
+    :one(found) => found.layout == layout
+    :several(all) => any found in all { found.layout == layout }
+    :unknown => false
   }
 }
 

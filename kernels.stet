@@ -6,7 +6,8 @@
 //
 // A store that crosses from one cache line to the next takes twice as long. A list usually begins
 // on a cache line, so each loop is told the `slot` at which its output begins in that list, and
-// keeps its rows in step with it. A wrong `slot` only costs time.
+// keeps its rows in step with it. A wrong `slot` only costs time. Just its low bits matter, so a
+// sum that gives one may wrap.
 
 import ./model { is_within }
 

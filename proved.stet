@@ -18,6 +18,7 @@ pub fn call_in_f32(
   _ = spectrum.convert(input, from, to, length, tolerance)
   _ = spectrum.resize(input, from, length, new_length, tolerance)
   spectrum.check_mirrored(input, from, length, tolerance)
+  _ = spectrum.test_signal<F32>(length)
   _ = spectrum.identify(input, length, relative_tolerance)
   _ = guarantees.convert_and_back(input, from, to, length, tolerance)
   _ = guarantees.pad_and_trim(input, from, length, new_length, tolerance)
@@ -38,6 +39,7 @@ pub fn call_in_f64(
   _ = spectrum.convert(input, from, to, length, tolerance)
   _ = spectrum.resize(input, from, length, new_length, tolerance)
   spectrum.check_mirrored(input, from, length, tolerance)
+  _ = spectrum.test_signal<F64>(length)
   _ = spectrum.identify(input, length, relative_tolerance)
   _ = guarantees.convert_and_back(input, from, to, length, tolerance)
   _ = guarantees.pad_and_trim(input, from, length, new_length, tolerance)

@@ -71,6 +71,7 @@ pub fn convert<T: Float + Ordered>(
   }
 
   claim if succeeds { model.is_conversion(input, from, result, to, length) }
+  claim never panics
 
   check_input(input, from, length, tolerance)  // A wrong length mustn't get as far as allocating.
   var output = List.filled(to.size(length), T(0))
@@ -99,6 +100,7 @@ pub fn convert_into<T: Float + Ordered>(
   claim if succeeds { model.is_conversion(input, from, output, to, length) }
   claim if fails { identical(output, old output) }
   claim never allocates
+  claim never panics
 
   check_input(input, from, length, tolerance)
   check_output(output, to, length)
@@ -128,6 +130,7 @@ pub fn resize<T: Float + Ordered>(
   claim succeeds
     == (is_well_formed and model.can_resize(input, layout, length, new_length, tolerance))
   claim if succeeds { model.is_resizing(input, layout, length, result, new_length) }
+  claim never panics
 
   check_input(input, layout, length, tolerance)
   source = Places(layout, length)
@@ -162,6 +165,7 @@ pub fn resize_into<T: Float + Ordered>(
   claim if succeeds { model.is_resizing(input, layout, length, output, new_length) }
   claim if fails { identical(output, old output) }
   claim never allocates
+  claim never panics
 
   check_input(input, layout, length, tolerance)
   check_output(output, layout, new_length)
@@ -193,6 +197,7 @@ pub fn check_mirrored<T: Float + Ordered>(
   }
 
   claim never allocates
+  claim never panics
 
   check_input(input, layout, length, tolerance)
   check_mirror(input, Places(layout, length), tolerance, AtOnce {})
@@ -201,6 +206,9 @@ pub fn check_mirrored<T: Float + Ordered>(
 // Returns the real signal that `identify` knows. For a complex routine, add imaginary parts of
 // zero.
 pub fn test_signal<T: Float + Ordered>(length: Length) -> List<T> {
+  claim result.size == length
+  claim never panics
+
   identifying.test_signal<T>(length)
 }
 
@@ -219,6 +227,8 @@ pub fn identify<T: Float + Ordered>(
       names(result, layout) == identifying.fits_layout(observed, layout, length, relative_tolerance)
     }
   }
+
+  claim never panics
 
   check_tolerance(relative_tolerance)
   matches = identifying.matches(observed, length, relative_tolerance)

@@ -19,7 +19,7 @@ pub Threaded is Pace {
       kernels.copy_line(
         part_of(from, at, piece.size, change.reverse),
         edit piece,
-        slot + at,
+        slot +% at,
         change,
       )
     })
@@ -79,14 +79,14 @@ pub Threaded is Pace {
     proof line_pieces_cover(a, b, @piece_size, negate, tolerance)
     @all(a, (at, piece) => {
       mirror = part_of(b, at, piece.size, true)
-      kernels.lines_are_mirrored(piece, mirror, slot + at, negate, tolerance)
+      kernels.lines_are_mirrored(piece, mirror, slot +% at, negate, tolerance)
     })
   }
 
   fn pairs_are_mirrored<T: Float + Ordered>(self, a: [T], b: [T], slot: Int, tolerance: T) -> Bool {
     proof pair_pieces_cover(a, b, @piece_size, tolerance)
     @all(a, (at, piece) => {
-      kernels.pairs_are_mirrored(piece, part_of(b, at, piece.size, true), slot + at, tolerance)
+      kernels.pairs_are_mirrored(piece, part_of(b, at, piece.size, true), slot +% at, tolerance)
     })
   }
 }
@@ -98,9 +98,11 @@ fn Threaded.extract<T: Float + Ordered, offset>(
   slot: Int,
   change: Change,
 ) {
+  require pairs.size == 2 * line.size
+
   @fill(edit line, (at, edit piece) => {
     source = part_of(pairs, 2 * at, 2 * piece.size, change.reverse)
-    kernels.extract<T, offset>(source, edit piece, slot + at, change)
+    kernels.extract<T, offset>(source, edit piece, slot +% at, change)
   })
 }
 

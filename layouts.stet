@@ -104,13 +104,13 @@ fn Layout.rank(self, length: Length, bin: Size) -> Size {
 }
 
 // The slot of the real part that has `rank` others before it.
-fn Layout.real_slot(self, rank: Size) -> Size {
+inline fn Layout.real_slot(self, rank: Size) -> Size {
   if @parts is not :interleaved { return rank }
   if @bins is :half_compact and rank > 0 { 2 * rank - 1 } else { 2 * rank }
 }
 
 // The slot of the imaginary part that has `rank` others before it.
-fn Layout.imaginary_slot(self, length: Length, rank: Size) -> Size {
+inline fn Layout.imaginary_slot(self, length: Length, rank: Size) -> Size {
   match @parts {
     :interleaved => if @bins is :half_compact { 2 * rank + 2 } else { 2 * rank + 1 }
     :split => @real_slot_count(length) + rank

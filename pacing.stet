@@ -9,11 +9,12 @@ import ./places { Run, imaginaries_of, pairs_of, reals_of }
 // can be proved not to allocate, and don't link the threads' runtime into a program.
 pub trait Pace {
   copy_line<T: Float + Ordered>(self, from: [T], edit to: [T], slot: Int, change: Change)
-    proved require from.size == to.size
+    require from.size == to.size
     claim every i in 0..to.size { identical(to[i], line_item(from, i, change)) }
 
   copy_pairs<T: Float + Ordered>(self, pairs: [T], edit output: [T], to: Run, change: Change)
-    proved require to.parts is :interleaved, to.fits(output.size), pairs.size == 2 * to.count
+    require pairs.size == 2 * to.count
+    proved require to.parts is :interleaved, to.fits(output.size)
     claim to.is_all_that_changed(old output, output)
     claim every i in 0..2 * to.count {
       identical(output[to.real_start + i], pairs_item(pairs, i, change))
@@ -27,8 +28,9 @@ pub trait Pace {
     to: Run,
     changes: Changes,
   )
+    require from.count == to.count
     proved require from.parts is not :interleaved, from.fits(input.size), not changes.real.negate
-    proved require to.parts is :interleaved, to.fits(output.size), from.count == to.count
+    proved require to.parts is :interleaved, to.fits(output.size)
     claim to.is_all_that_changed(old output, output)
     claim every i in 0..2 * to.count {
       identical(
@@ -38,7 +40,8 @@ pub trait Pace {
     }
 
   deinterleave<T: Float + Ordered>(self, pairs: [T], edit output: [T], to: Run, changes: Changes)
-    proved require to.parts is not :interleaved, to.fits(output.size), pairs.size == 2 * to.count
+    require pairs.size == 2 * to.count
+    proved require to.parts is not :interleaved, to.fits(output.size)
     claim to.is_all_that_changed(old output, output)
     claim every i in 0..to.count {
       identical(output[to.real_start + i], extracted_item(pairs, 0, i, changes.real))
@@ -55,11 +58,11 @@ pub trait Pace {
     negate: Bool,
     tolerance: T,
   ) -> Bool
-    proved require a.size == b.size
+    require a.size == b.size
     claim result == kernels.mirrors_line(a, b, negate, tolerance)
 
   pairs_are_mirrored<T: Float + Ordered>(self, a: [T], b: [T], slot: Int, tolerance: T) -> Bool
-    proved require a.size == b.size, a.size % 2 == 0
+    require a.size == b.size, a.size % 2 == 0
     claim result == kernels.mirrors_pairs(a, b, tolerance)
 }
 

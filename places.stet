@@ -11,7 +11,10 @@ import ./layouts { Bins, Layout, Length, Part, Parts }
 pub data Slots { real: Int, imaginary: Int? }
 
 // Where some neighboring bins are. The starts are the lowest slots that each part uses.
-pub data Run { parts: Parts, count: Frequency, real_start: Int, imaginary_start: Int }
+pub data Run { parts: Parts, count: Frequency, real_start: Start, imaginary_start: Start }
+
+// This is all that a Formula can give, so that a run's end can't overflow.
+pub type Start = Int where -(1 << 54) <= it <= 1 << 54
 
 // The slot of one part of a run's bin, where the bins are counted from the lowest numbered.
 pub spec fn Run.slot(self, index: Int, part: Part) -> Int {
@@ -179,7 +182,7 @@ pub inline fn imaginaries_of<T>(values: [T], run: Run) -> edit [T] {
 
 type Formula { factor: i8 = 0, offset: i8 = 0 }
 
-inline fn Formula.slot(self, highest: Frequency) -> Int { Int(@factor) * highest + @offset }
+inline fn Formula.slot(self, highest: Frequency) -> Start { Int(@factor) * highest + @offset }
 
 type BinFormula { real: Formula, imaginary: Formula, has_imaginary: Bool }
 
@@ -211,7 +214,10 @@ fn measure_all() -> Table {
   all
 }
 
-fn formulas_of(layout: Layout, odd: Int) -> Formulas {
+type Parity = Int where 0 <= it <= 1
+type Direction = Int where -1 <= it <= 1
+
+fn formulas_of(layout: Layout, odd: Parity) -> Formulas {
   Formulas {
     dc: fit((highest, part) => slot_of(layout, 2 * highest + odd, 0, part)),
     ends: [end_formula(layout, odd, 1), end_formula(layout, odd, -1)],
@@ -219,11 +225,11 @@ fn formulas_of(layout: Layout, odd: Int) -> Formulas {
   }
 }
 
-fn end_formula(layout: Layout, odd: Int, direction: Int) -> BinFormula {
+fn end_formula(layout: Layout, odd: Parity, direction: Direction) -> BinFormula {
   fit((highest, part) => slot_of(layout, 2 * highest + odd, direction * highest, part))
 }
 
-fn run_start_formula(layout: Layout, odd: Int, direction: Int) -> BinFormula {
+fn run_start_formula(layout: Layout, odd: Parity, direction: Direction) -> BinFormula {
   fit((highest, part) => {
     first = try slot_of(layout, 2 * highest + odd, direction, part)
     last = try slot_of(layout, 2 * highest + odd, direction * (highest - 1), part)
@@ -231,7 +237,9 @@ fn run_start_formula(layout: Layout, odd: Int, direction: Int) -> BinFormula {
   })
 }
 
-fn slot_of(layout: Layout, length: Length, frequency: Int, part: Part) -> Int? {
+fn slot_of(layout: Layout, length: Length, frequency: Int, part: Part) -> Size? {
+  require -length < frequency < length
+
   bin = if layout.is_half() { frequency.abs() } else { frequency.floor_mod(length) }
   layout.slot(length, bin, part)
 }
@@ -239,15 +247,17 @@ fn slot_of(layout: Layout, length: Length, frequency: Int, part: Part) -> Int? {
 // The table is measured at lengths that have inner bins.
 const sample_highest = 3
 
+type SampleHighest = Int where sample_highest <= it <= sample_highest + 1
+
 // Finds a bin's formulas from its slots at two lengths.
-fn fit(slot: fn(Int, Part) -> Int?) -> BinFormula {
+fn fit(slot: fn(SampleHighest, Part) -> Size?) -> BinFormula {
   real = line_through(slot(sample_highest, :real), slot(sample_highest + 1, :real))
     else panic("every stored bin has a real slot")
   imaginary = line_through(slot(sample_highest, :imaginary), slot(sample_highest + 1, :imaginary))
   BinFormula { real, imaginary: imaginary else Formula {}, has_imaginary: imaginary is not none }
 }
 
-fn line_through(first: Int?, second: Int?) -> Formula? {
+fn line_through(first: Size?, second: Size?) -> Formula? {
   start = try first
   factor = (try second) - start
   Formula { factor: i8(factor), offset: i8(start - factor * sample_highest) }

@@ -47,7 +47,11 @@ pub fn Layout.all() -> List<Layout> {
 }
 
 // Whether the layout leaves out the negative frequencies, and so only suits a real signal.
-pub inline fn Layout.is_half(self) -> Bool { Int(@bins) >= Int(Bins.half) }
+pub inline fn Layout.is_half(self) -> Bool {
+  claim result == (@bins is :half | :half_compact | :half_tucked)
+
+  Int(@bins) >= Int(Bins.half)
+}
 
 // The number of floats in a spectrum of this layout.
 pub inline fn Layout.size(self, length: Length) -> Size {

@@ -1,0 +1,35 @@
+// The claims say when a call is refused. These say what the caller is then told.
+import spectrum { Layout, Problem, Sizes }
+
+const full = Layout { bins: :full }
+
+test "every call refuses a bad tolerance, even if it wouldn't use it" {
+  (input, tolerance) = ([1.0, 0.0], each(-5e-324, -F64.infinity(), F64.nan()))
+  var output = [0.0; 2]
+  expect spectrum.convert(input, full, full, 1, tolerance) fails :bad_tolerance
+  expect spectrum.convert_into(input, full, edit output, full, 1, tolerance) fails :bad_tolerance
+  expect spectrum.resize(input, full, 1, 1, tolerance) fails :bad_tolerance
+  expect spectrum.resize_into(input, full, 1, edit output, 1, tolerance) fails :bad_tolerance
+}
+
+test "every call says what size its input should have" {
+  input = List.filled(each(0, 3, 5), 0.0)
+  sizes = Sizes { expected: 4, actual: input.size }
+  var output = [0.0; 4]
+  expect spectrum.convert(input, full, full, 2) fails :wrong_input_size(told) and told == sizes
+  expect spectrum.resize(input, full, 2, 2) fails :wrong_input_size(told) and told == sizes
+  expect spectrum.convert_into(input, full, edit output, full, 2) fails :wrong_input_size(told)
+    and told == sizes
+  expect spectrum.resize_into(input, full, 2, edit output, 2) fails :wrong_input_size(told)
+    and told == sizes
+}
+
+fn message(problem: Problem) -> Text { "{problem}" }
+
+test message {
+  :wrong_input_size(Sizes { expected: 4, actual: 3 })  => "the input has 3 floats, and should have 4"
+  :wrong_output_size(Sizes { expected: 4, actual: 3 }) => "the output has 3 floats, and should have 4"
+  :bad_tolerance                                       => "the tolerance is negative or isn't a number"
+  :not_mirrored(7)                                     => "bin 7 isn't mirrored within the tolerance"
+  :nyquist_too_small                                   => "the Nyquist value is too small to halve exactly, so padding needs a tolerance"
+}

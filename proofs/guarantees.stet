@@ -209,6 +209,5 @@ proof fn halves_add_up<T: Float + Ordered>(x: T) {
   claim if can_halve(x) or not x.is_finite() { identical(x / 2 + x / 2, x) }
   claim if not can_halve(x) and not x.is_finite() { identical(sum_of_shares(x), x) }
 
-  prove x.is_finite() or x.is_nan() or can_halve(x)
   prove if x.is_nan() { (x / 2).is_nan() and (x / 2 + (x - x / 2)).is_nan() }
 }

@@ -37,16 +37,7 @@ proof fn line_pieces_cover<T: Float + Ordered>(
   change = Change { reverse: true, negate }
   prove every i in 0..a.size { is_within(a[i], line_item(b, i, change), tolerance) } by {
     k = i / size
-    j = i - k * size
-    prove 0 <= k < a.size.ceil_div(size), 0 <= j < size
     prove is_line_piece_mirrored(a, b, size, k, negate, tolerance)
-    unfold is_line_piece_mirrored(a, b, size, k, negate, tolerance)
-    piece = a.chunk_up_to(k, size)
-    prove is_within(
-      piece[j],
-      line_item(part_of(b, k * size, piece.size, true), j, change),
-      tolerance,
-    )
   }
 }
 
@@ -78,15 +69,6 @@ proof fn pair_pieces_cover<T: Float + Ordered>(a: [T], b: [T], size: PieceSize, 
   change = Change { reverse: true, negate: true }
   prove every i in 0..a.size { is_within(a[i], pairs_item(b, i, change), tolerance) } by {
     k = i / size
-    j = i - k * size
-    prove 0 <= k < a.size.ceil_div(size), 0 <= j < size, j % 2 == i % 2
     prove is_pair_piece_mirrored(a, b, size, k, tolerance)
-    unfold is_pair_piece_mirrored(a, b, size, k, tolerance)
-    piece = a.chunk_up_to(k, size)
-    prove is_within(
-      piece[j],
-      pairs_item(part_of(b, k * size, piece.size, true), j, change),
-      tolerance,
-    )
   }
 }

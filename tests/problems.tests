@@ -24,12 +24,12 @@ test "every call says what size its input should have" {
     and told == sizes
 }
 
-fn message(problem: Problem) -> Text { "{problem}" }
-
-test message {
-  :wrong_input_size(Sizes { expected: 4, actual: 3 })  => "the input has 3 floats, and should have 4"
-  :wrong_output_size(Sizes { expected: 4, actual: 3 }) => "the output has 3 floats, and should have 4"
-  :bad_tolerance                                       => "the tolerance is negative or isn't a number"
-  :not_mirrored(7)                                     => "bin 7 isn't mirrored within the tolerance"
-  :nyquist_too_small                                   => "the Nyquist value is too small to halve exactly, so padding needs a tolerance"
+test "a problem prints as a message" {
+  sizes = Sizes { expected: 4, actual: 3 }
+  expect "{Problem.wrong_input_size(sizes)}" == "the input has 3 floats, and should have 4"
+  expect "{Problem.wrong_output_size(sizes)}" == "the output has 3 floats, and should have 4"
+  expect "{Problem.bad_tolerance}" == "the tolerance is negative or isn't a number"
+  expect "{Problem.not_mirrored(7)}" == "bin 7 isn't mirrored within the tolerance"
+  expect "{Problem.nyquist_too_small}"
+    == "the Nyquist value is too small to halve exactly, so padding needs a tolerance"
 }

@@ -92,21 +92,42 @@ To time your machine, build and run bench/main.stet for single calls, or bench/a
 program's load.
 
 ## What's proved, and what's tested
-These are proved:
-- Every slot that `layout.slot` returns is inside the buffer, and no two numbers share one. It only
-  leaves out a half layout's negative frequencies, and a compact or tucked one's imaginary zeros.
-- When `convert_into` or `resize_into` is refused, the output is unchanged. Neither allocates.
-- Given the right sizes and a valid tolerance, those two can only refuse a conversion to a half layout,
-  or the padding of a half layout of even length.
+These are proved for F32 and F64, for every layout and length, through the table of slots, the vector
+loops and the threads. "The same bits" tells -0 from +0, though Stet treats all NaNs as one.
+- **The numbers.** `convert`, `resize` and their `_into` forms give the same bits as the plain
+  definitions in model.stet, which go one number at a time.
+- **Round trips.** A conversion that only rearranges is never refused, and converting back restores every
+  bit. So does folding a spectrum that was unfolded, which is allowed if it's mirrored and has no NaN.
+- **Folding.** Given the right sizes and a valid tolerance, a conversion is refused just when it would
+  fold a spectrum that isn't mirrored within the tolerance. `check_mirrored` applies the same test, and
+  `:not_mirrored` from these calls names the lowest bin at fault. If you fold and then unfold, no float
+  has moved by more than the tolerance.
+- **Padding and then trimming** restores every bit, including the highest frequency's, with these
+  exceptions at Nyquist:
+  - In `:half`, its imaginary part comes back as +0. Padding is refused unless that's within the tolerance.
+  - In a half layout, a finite value that can't be halved exactly comes back within the tolerance, or
+    padding is refused.
+  - In a whole layout, such a value comes back as `x / 2 + (x - x / 2)`. That this is `x` is only tested,
+    on every F32 whose half underflows and on a sample of F64s.
+- **Resizing** with the right sizes and a valid tolerance is only refused in those two ways.
+- **`identify`** names just the layouts that fit its copy of the test signal's spectrum, so it never
+  gives `:one` when two fit. That its copy is right, and the gain that it reports, are only tested.
+- **Buffers.** When an `_into` call is refused, the output is unchanged. Those two and `check_mirrored`
+  don't allocate.
+- **No panics.** None of those calls panics, and nor does `test_signal`, unless memory runs out. So the
+  guards that `stet add` counts are still tested as they run, but can't fail. A length that's out of
+  range, or a bin past it in `layout.slot`, panics in your own code.
+- **Slots.** `layout.slot` gives each number that's stored its own slot in the buffer, and uses them all.
+  It only leaves out a half layout's negative frequencies, and a compact or tucked one's imaginary zeros.
 
-The numbers that come out are only tested, as is the vector code, whose indexes are checked as it runs.
-- The calls find their slots in a table that's worked out from `layout.slot`. The two agree at small
-  lengths and at the longest.
-- Every pair of layouts agrees with the plain version in tests/plain.stet, in F32 and F64. test/built.sh
-  repeats that on real vector instructions, and takes two layouts up to four million bins. Work that's cut
-  into pieces for threads is compared too, for every pair of layouts in small pieces, and on real threads
-  for each arrangement of parts.
-- Rearranging and going back restores every bit, except that Stet treats all NaNs as one.
-- A spectrum with any one float outside the tolerance isn't folded.
-- Padding and then trimming restores the original, including an extreme Nyquist value.
-- `identify` returns just the layouts that fit, for every layout at each length up to 40.
+The claims are on the calls in spectrum.stet, and the ones about two calls are in guarantees.stet. They
+take `layout.slot` as the meaning of a layout. They're about the source code, and assume that threads give
+a plain loop's result. So these are only tested:
+- `layout.slot` has the orders that are shown under Layouts. It's compared with tests/plain.stet, which is
+  written from those descriptions, and so are the calls, bit for bit, for every pair of layouts.
+- The machine code agrees too. test/built.sh compares both forms of each call on real vector instructions,
+  with and without AVX-512, and on real threads, up to four million bins. Its spectra have zeros,
+  infinities and subnormals, and it spoils real and imaginary parts by the least that's refused.
+- Resizing gives the spectrum of the same wave, sampled at another rate.
+- `identify` finds every layout from a real transform of `test_signal`, at each length up to 40.
+- A call that's refused for any other reason than a fold gives the right `Problem`.

@@ -59,6 +59,24 @@ test "the tolerance is a fraction of the largest float" {
   expect identify(output, 12, each(-1.0, F64.nan())) fails :bad_tolerance
 }
 
+test "an error in DC is allowed as much as any other" {
+  var output = output_of(full, 64)
+  error = 0.0006 * output[0]
+  output[0] += error
+  output[10] -= error
+  expect layouts_of(identify(output, 64)) == [full]
+}
+
+test "an error in DC doesn't make a routine pass for one with another layout" {
+  // The exact output is about 7, 3.81, 2.49, 2.69 and 0.22, so each float may be 0.14 off.
+  output = [6.9, 3.81, 2.62, 2.57, 0.22]
+  expect layouts_of(identify(output, 5, 0.02)) == [
+    Layout { bins: :half_compact, sign: :positive },  // This is the routine's.
+    Layout { bins: :half_compact, parts: :split, sign: :positive },
+    Layout { bins: :half_tucked, parts: :split_reversed, sign: :positive },
+  ]
+}
+
 test "silence, a negative gain and a wrong size are unknown" {
   expect identify(List.filled(24, 0.0), 12) == :unknown
   expect identify(output_of(full, 12).map(x => -x), 12) == :unknown

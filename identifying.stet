@@ -81,6 +81,30 @@ pub spec fn fits_layout<T: Float + Ordered>(
   }
 }
 
+// Whether each float, once it's divided by a positive gain, is within the tolerance of what the
+// layout would store.
+pub spec fn fits_at<T: Float + Ordered>(
+  observed: [T],
+  layout: Layout,
+  length: Length,
+  gain: F64,
+  tolerance: F64,
+) -> Bool {
+  opaque
+
+  if observed.size != layout.size(length) { return false }
+
+  known = known_spectrum(length)
+  gain > 0.0 and gain.is_finite() and every bin in 0..length {
+    every part: Part {
+      if layout.slot(length, bin, part) is some(slot) {
+        expected = model.converted_number(known, known_layout, layout, length, bin, part)
+        (F64(observed[slot]) / gain - expected).abs() <= tolerance * known[0]
+      }
+    }
+  }
+}
+
 // Returns every layout in which `observed` is the test signal's spectrum.
 pub fn matches<T: Float + Ordered>(observed: [T], length: Length, tolerance: F64) -> List<Match> {
   claim every found in result {

@@ -228,6 +228,17 @@ pub fn identify<T: Float + Ordered>(
     }
   }
 
+  // Whatever the routine's gain is, its layout is never left out.
+  claim if succeeds {
+    every layout: Layout {
+      every gain: F64 {
+        if identifying.fits_at(observed, layout, length, gain, relative_tolerance) {
+          names(result, layout)
+        }
+      }
+    }
+  }
+
   claim never panics
 
   check_tolerance(relative_tolerance)

@@ -1,3 +1,4 @@
+import random
 import spectrum { Identity, Layout, Match, identify, test_signal }
 import ./plain
 import ./samples
@@ -75,6 +76,20 @@ test "an error in DC doesn't make a routine pass for one with another layout" {
     Layout { bins: :half_compact, parts: :split, sign: :positive },
     Layout { bins: :half_tucked, parts: :split_reversed, sign: :positive },
   ]
+}
+
+test "a routine whose floats are all within the tolerance is never missed" (
+  layout: Layout,
+  size: u8,
+  seed: Int,
+) {
+  var rng = random.new(seed)
+  length = Int(size) + 1
+  (tolerance, gain) = (2.0.powi(-rng.between(1, 30)), 1.5.powi(rng.between(-1000, 1000)))
+  exact = output_of(layout, length)
+  error = 0.999 * tolerance * (exact.max() else panic("a spectrum isn't empty"))
+  output = exact.map(x => gain * (x + error * F64(rng.between(-1, 1))))
+  expect layouts_of(identify(output, length, tolerance)).has(layout)
 }
 
 test "silence, a negative gain and a wrong size are unknown" {

@@ -28,4 +28,6 @@
 - Trimming drops the frequencies above the new length's highest, however large they are.
 - A negative or NaN tolerance is refused, even by a call that wouldn't have used it.
 - A length is at least 1, so there's no empty spectrum.
-- `identify` accepts any positive gain. An output that's negated, or of the wrong size, is `:unknown`.
+- `identify` accepts any positive gain. It reports DC's if that fits, and otherwise another that does.
+- An output of the wrong size is `:unknown`. So is one that's silent or negated, unless the relative
+  tolerance is 1 or more, which a large enough gain lets nearly anything fit.

@@ -110,8 +110,9 @@ loops and the threads. "The same bits" tells -0 from +0, though Stet treats all 
   - In a whole layout, such a value comes back as `x / 2 + (x - x / 2)`. That this is `x` is only tested,
     on every F32 whose half underflows and on a sample of F64s.
 - **Resizing** with the right sizes and a valid tolerance is only refused in those two ways.
-- **`identify`** names just the layouts that fit its copy of the test signal's spectrum, so it never
-  gives `:one` when two fit. That its copy is right, and the gain that it reports, are only tested.
+- **`identify`** names just the layouts that fit its copy of the test signal's spectrum at some positive
+  gain, so it never gives `:one` when two fit. Each fits at the gain that's given with it. That its copy is
+  right is only tested.
 - **Buffers.** When an `_into` call is refused, the output is unchanged. Those two and `check_mirrored`
   don't allocate.
 - **No panics.** None of those calls panics, and nor does `test_signal`, unless memory runs out. So the
@@ -129,5 +130,6 @@ a plain loop's result. So these are only tested:
   with and without AVX-512, and on real threads, up to four million bins. Its spectra have zeros,
   infinities and subnormals, and it spoils real and imaginary parts by the least that's refused.
 - Resizing gives the spectrum of the same wave, sampled at another rate.
-- `identify` finds every layout from a real transform of `test_signal`, at each length up to 40.
+- `identify` finds every layout from a real transform of `test_signal`, at each length up to 40, and at
+  drawn lengths and gains with errors that are just within the tolerance.
 - A call that's refused for any other reason than a fold gives the right `Problem`.

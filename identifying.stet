@@ -52,33 +52,10 @@ fn known_spectrum(length: Length) -> List<F64> {
 }
 
 // How many times larger DC is than the known spectrum's, if `observed` has this layout.
-pub spec fn gain_in<T: Float + Ordered>(observed: [T], layout: Layout, length: Length) -> F64 {
+spec fn dc_gain<T: Float + Ordered>(observed: [T], layout: Layout, length: Length) -> F64 {
   require observed.size == layout.size(length)
 
   F64(model.number(observed, layout, length, 0, :real)) / known_spectrum(length)[0]
-}
-
-// Whether each float is within the tolerance of what the layout would store, after a positive gain.
-pub spec fn fits_layout<T: Float + Ordered>(
-  observed: [T],
-  layout: Layout,
-  length: Length,
-  tolerance: F64,
-) -> Bool {
-  opaque
-
-  if observed.size != layout.size(length) { return false }
-
-  known = known_spectrum(length)
-  gain = gain_in(observed, layout, length)
-  gain > 0.0 and gain.is_finite() and every bin in 0..length {
-    every part: Part {
-      if layout.slot(length, bin, part) is some(slot) {
-        expected = model.converted_number(known, known_layout, layout, length, bin, part)
-        (F64(observed[slot]) / gain - expected).abs() <= tolerance * known[0]
-      }
-    }
-  }
 }
 
 // Whether each float, once it's divided by a positive gain, is within the tolerance of what the
@@ -95,7 +72,7 @@ pub spec fn fits_at<T: Float + Ordered>(
   if observed.size != layout.size(length) { return false }
 
   known = known_spectrum(length)
-  gain > 0.0 and gain.is_finite() and every bin in 0..length {
+  is_gain(gain) and every bin in 0..length {
     every part: Part {
       if layout.slot(length, bin, part) is some(slot) {
         expected = model.converted_number(known, known_layout, layout, length, bin, part)
@@ -105,16 +82,30 @@ pub spec fn fits_at<T: Float + Ordered>(
   }
 }
 
+spec fn is_gain(gain: F64) -> Bool { gain > 0.0 and gain.is_finite() }
+
+// Whether a match fits at its own gain, which is DC's if that would do.
+pub spec fn is_right<T: Float + Ordered>(
+  found: Match,
+  observed: [T],
+  length: Length,
+  tolerance: F64,
+) -> Bool {
+  if observed.size != found.layout.size(length) { return false }
+
+  by_dc = dc_gain(observed, found.layout, length)
+  fits_at(observed, found.layout, length, found.gain, tolerance)
+    and (found.gain == by_dc or not fits_at(observed, found.layout, length, by_dc, tolerance))
+}
+
 // Returns every layout in which `observed` is the test signal's spectrum.
 pub fn matches<T: Float + Ordered>(observed: [T], length: Length, tolerance: F64) -> List<Match> {
-  claim every found in result {
-    fits_layout(observed, found.layout, length, tolerance)
-      and identical(found.gain, gain_in(observed, found.layout, length))
-  }
-
+  claim every found in result { is_right(found, observed, length, tolerance) }
   claim every layout: Layout {
-    if fits_layout(observed, layout, length, tolerance) {
-      any found in result { found.layout == layout }
+    every gain: F64 {
+      if fits_at(observed, layout, length, gain, tolerance) {
+        any found in result { found.layout == layout }
+      }
     }
   }
 
@@ -124,14 +115,12 @@ pub fn matches<T: Float + Ordered>(observed: [T], length: Length, tolerance: F64
   known = known_spectrum(length)
   var expected = List.filled(observed.size, 0.0), all = List<Match>()
   for done, layout in candidates {
-    invariant every found in all {
-      fits_layout(observed, found.layout, length, tolerance)
-        and identical(found.gain, gain_in(observed, found.layout, length))
-    }
-
+    invariant every found in all { is_right(found, observed, length, tolerance) }
     invariant every tried in candidates[..done] {
-      if fits_layout(observed, tried, length, tolerance) {
-        any found in all { found.layout == tried }
+      every gain: F64 {
+        if fits_at(observed, tried, length, gain, tolerance) {
+          any found in all { found.layout == tried }
+        }
       }
     }
 
@@ -156,13 +145,10 @@ fn fitting_gain<T: Float + Ordered>(
     expected.size == observed.size,
     identical(known, known_spectrum(length))
 
-  claim (result is not none) == fits_layout(observed, layout, length, tolerance)
-  claim if result is some(gain) { identical(gain, gain_in(observed, layout, length)) }
-
-  peak = known[0]
-  dc_slot = layout.slot(length, 0, :real) else never
-  gain = F64(observed[dc_slot]) / peak
-  if gain <= 0.0 or not gain.is_finite() { return none }
+  claim match result {
+    some(gain) => is_right(Match { layout, gain }, observed, length, tolerance)
+    none => every gain: F64 { not fits_at(observed, layout, length, gain, tolerance) }
+  }
 
   converting.convert(
     known,
@@ -179,20 +165,93 @@ fn fitting_gain<T: Float + Ordered>(
     layouts.slot_is_used(layout, length, slot)
   }
 
-  if fits(observed, gain, expected, tolerance * peak) { gain } else { none }
+  peak = known[0]
+  allowed_error = tolerance * peak
+  prove every gain: F64 {
+    fits_at(observed, layout, length, gain, tolerance)
+      == is_close(observed, gain, expected, allowed_error)
+  }
+
+  // DC gives an exact routine's gain. But it may have an error too, and then another gain can fit.
+  dc_slot = layout.slot(length, 0, :real) else never
+  gain = F64(observed[dc_slot]) / peak
+  if gain > 0.0 and gain.is_finite() and judge(observed, gain, expected, allowed_error) is :fits {
+    return gain
+  }
+
+  search_gains(observed, expected, allowed_error)
 }
 
-fn fits<T: Float + Ordered>(observed: [T], gain: F64, expected: [F64], allowed_error: F64) -> Bool {
+spec fn is_close<T: Float + Ordered>(
+  observed: [T],
+  gain: F64,
+  expected: [F64],
+  allowed_error: F64,
+) -> Bool {
   require observed.size == expected.size
 
-  claim result == every slot in 0..observed.size {
+  is_gain(gain) and every slot in 0..observed.size {
     (F64(observed[slot]) / gain - expected[slot]).abs() <= allowed_error
   }
+}
 
-  for slot, value in observed {
-    is_close = (F64(value) / gain - expected[slot]).abs() <= allowed_error  // A NaN never is.
-    if not is_close { return false }
+// Positive floats are in the same order as their bits, so this takes at most 63 steps.
+fn search_gains<T: Float + Ordered>(observed: [T], expected: [F64], allowed_error: F64) -> F64? {
+  proved require observed.size == expected.size
+
+  claim match result {
+    some(gain) => is_close(observed, gain, expected, allowed_error)
+    none => every gain: F64 { not is_close(observed, gain, expected, allowed_error) }
   }
 
-  true
+  var low: u64 = 1, end = F64.infinity().bits()
+  while low < end {
+    invariant 1 <= low, end <= F64.infinity().bits()
+    invariant every gain: F64 {
+      if is_close(observed, gain, expected, allowed_error) { low <= gain.bits() < end }
+    }
+
+    decreases end - low
+
+    middle = low + (end - low) / 2
+    gain = F64.from_bits(middle)
+    match judge(observed, gain, expected, allowed_error) {
+      :fits => return gain
+      :too_low => low = middle + 1
+      :too_high => end = middle
+    }
+  }
+
+  none
+}
+
+type Verdict = fits | too_low | too_high
+
+// If a gain doesn't fit, any float that's off rules out all the gains on one side of it too.
+fn judge<T: Float + Ordered>(
+  observed: [T],
+  gain: F64,
+  expected: [F64],
+  allowed_error: F64,
+) -> Verdict {
+  proved require observed.size == expected.size, is_gain(gain)
+
+  claim (result is :fits) == is_close(observed, gain, expected, allowed_error)
+  claim every other: F64 {
+    if result is :too_low and other <= gain or result is :too_high and other >= gain {
+      not is_close(observed, other, expected, allowed_error)
+    }
+  }
+
+  // Several split layouts begin with the same real parts, so they differ sooner from the end.
+  for slot, value in reverse observed {
+    error = F64(value) / gain - expected[slot]
+    if error.abs() <= allowed_error { continue }  // A NaN never is.
+
+    // A higher gain brings the float nearer to zero.
+    is_too_small = if value > 0 { error < 0.0 } else { error > 0.0 }
+    return if is_too_small { :too_high } else { :too_low }
+  }
+
+  :fits
 }

@@ -220,20 +220,21 @@ pub fn identify<T: Float + Ordered>(
   length: Length,
   relative_tolerance: F64 = 1e-3,
 ) -> Identity fails Problem {
-  // A layout is named just if it fits, so there's never a guess.
   claim succeeds == (relative_tolerance >= 0.0)
+
+  // A layout is only named if it fits, at the gain that's given with it.
   claim if succeeds {
-    every layout: Layout {
-      names(result, layout) == identifying.fits_layout(observed, layout, length, relative_tolerance)
+    every found in matches_in(result) {
+      identifying.is_right(found, observed, length, relative_tolerance)
     }
   }
 
-  // Whatever the routine's gain is, its layout is never left out.
+  // Whatever the routine's gain is, its layout is never left out, so there's never a guess.
   claim if succeeds {
     every layout: Layout {
       every gain: F64 {
         if identifying.fits_at(observed, layout, length, gain, relative_tolerance) {
-          names(result, layout)
+          any found in matches_in(result) { found.layout == layout }
         }
       }
     }
@@ -250,11 +251,11 @@ pub fn identify<T: Float + Ordered>(
   }
 }
 
-spec fn names(identity: Identity, layout: Layout) -> Bool {
+spec fn matches_in(identity: Identity) -> [Match] {
   match identity {
-    :one(found) => found.layout == layout
-    :several(all) => any found in all { found.layout == layout }
-    :unknown => false
+    :one(found) => [found]
+    :several(all) => all
+    :unknown => []
   }
 }
 

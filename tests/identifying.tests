@@ -55,8 +55,13 @@ test "one wrong float makes the output unknown" {
 test "the tolerance is a fraction of the largest float" {
   var output = output_of(full, 12).map(x => 100.0 * x)
   output[5] += 0.01 * output[0]
-  expect layouts_of(identify(output, 12, 0.011)) == [full]
-  expect identify(output, 12, 0.009) == :unknown
+  expect identify(output, 12, 0.011) == :one(Match { layout: full, gain: 100.0 })
+
+  // A lower gain makes up for some of that error, down to a tolerance of 0.00898.
+  expect identify(output, 12, 0.009) is :one(found)
+    and found.layout == full
+    and 99.1 < found.gain < 99.2
+  expect identify(output, 12, 0.0089) == :unknown
   expect identify(output, 12, each(-1.0, F64.nan())) fails :bad_tolerance
 }
 

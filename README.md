@@ -76,7 +76,7 @@ each frequency with its negative, which for a real signal flips the signs of the
   an imaginary part at Nyquist, or a Nyquist value so near zero that its half underflows. If your
   signal can fade to nothing, pass a tolerance above zero.
 - **Some layouts coincide** at some lengths, and `identify` then lists them all. An odd and an even
-  length together, such as 15 and 16, leave just one.
+  length together leave just one, if both are 5 or more.
 
 ## Speed
 On an AVX-512 server, `convert_into` takes about 25 ns at length 64. At 4,096 and a million bins it takes

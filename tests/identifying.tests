@@ -30,10 +30,10 @@ test "a layout is only confused with those that store every real signal the same
   }
 }
 
-test "an odd and an even length together leave one layout" {
-  layout = each(Layout.all())
-  for_odd = layouts_of(identify(output_of(layout, 15), 15))
-  for_even = layouts_of(identify(output_of(layout, 16), 16))
+test "an odd and an even length together leave one layout, from 5 up" {
+  (layout, odd, even) = (each(Layout.all()), each(5, 7, 9, 15), each(6, 8, 10, 16))
+  for_odd = layouts_of(identify(output_of(layout, odd), odd))
+  for_even = layouts_of(identify(output_of(layout, even), even))
   expect for_even.filter(other => for_odd.has(other)) == [layout]
 }
 

@@ -8,6 +8,9 @@
   covers the loss. Any tolerance above zero does.
 - **Is the tolerance absolute or relative?** It's absolute, and applies to each real and each
   imaginary part by itself, so it's the most that folding may change any one number by.
+- **Should a difference be compared with the tolerance exactly?** It's rounded to the spectrum's own
+  float type first, so 1 mirrors -1e-20 at a tolerance of 1. The excess is at most half of the
+  tolerance's last bit, and is nothing at a tolerance of 0. An exact test would slow every fold.
 
 ## Rules that must always hold
 1. If a conversion only rearranges my numbers, converting back gives me exactly what I had.
@@ -20,8 +23,9 @@
 
 ## Other rules
 - A fold keeps one side's numbers as they are, and doesn't average them with their mirrors.
-- A difference is compared with the tolerance after it's rounded to the spectrum's own float type.
 - A NaN mirrors nothing, even with an infinite tolerance. Equal infinities mirror each other.
+- A number that has no stored mirror isn't checked, so a NaN passes in DC's or Nyquist's real part, or
+  in a half layout's other bins.
 - `:half` has slots for DC's and Nyquist's imaginary parts. Conversions carry whatever is in them,
   unless the target has no such slots. Resizing to another length writes zero in Nyquist's.
 - A zero that unfolding or padding adds is +0.

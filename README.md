@@ -66,9 +66,10 @@ or `:split_reversed`, which has the imaginary ones backward. So what's usually c
 each frequency with its negative, which for a real signal flips the signs of the imaginary parts.
 
 ## The end frequencies
-- **Folding** is any conversion to a layout that stores fewer numbers. Each frequency has to be the
-  conjugate of its negative, and DC and Nyquist have to be real, within the tolerance in each float.
-  The tolerance is absolute, so scale it to your data.
+- **Folding** is any conversion from a whole layout to a half one, or from `:half` to a compact or tucked
+  one, even at a length so short that the sizes are equal. Each frequency has to be the conjugate of its
+  negative, and DC and Nyquist have to be real, within the tolerance in each float. The tolerance is
+  absolute, so scale it to your data.
 - **Padding** an even length gives half of Nyquist to the positive frequency and half to the negative.
   **Trimming** to an even length adds the two. Nothing is rescaled, so to resample a signal, multiply
   by `new_length / length` yourself.
@@ -96,12 +97,13 @@ These are proved for F32 and F64, for every layout and length, through the table
 loops and the threads. "The same bits" tells -0 from +0, though Stet treats all NaNs as one.
 - **The numbers.** `convert`, `resize` and their `_into` forms give the same bits as the plain
   definitions in model.stet, which go one number at a time.
-- **Round trips.** A conversion that only rearranges is never refused, and converting back restores every
-  bit. So does folding a spectrum that was unfolded, which is allowed if it's mirrored and has no NaN.
+- **Round trips.** A conversion that neither folds nor unfolds is never refused, and converting back
+  restores every bit. So does folding a spectrum that was unfolded, which is allowed if it's mirrored and
+  has no NaN.
 - **Folding.** Given the right sizes and a valid tolerance, a conversion is refused just when it would
   fold a spectrum that isn't mirrored within the tolerance. `check_mirrored` applies the same test, and
   `:not_mirrored` from these calls names the lowest bin at fault. If you fold and then unfold, no float
-  has moved by more than the tolerance.
+  has moved by more than the tolerance. Each difference is rounded to your float type before it's compared.
 - **Padding and then trimming** restores every bit, including the highest frequency's, with these
   exceptions at Nyquist:
   - In `:half`, its imaginary part comes back as +0. Padding is refused unless that's within the tolerance.
@@ -114,7 +116,7 @@ loops and the threads. "The same bits" tells -0 from +0, though Stet treats all 
   gain, so it never gives `:one` when two fit. Each fits at the gain that's given with it. That its copy is
   right is only tested.
 - **Buffers.** When an `_into` call is refused, the output is unchanged. Those two and `check_mirrored`
-  don't allocate.
+  don't allocate. That's checked in this package's own native builds, and not in your program.
 - **No panics.** None of those calls panics, and nor does `test_signal`, unless memory runs out. So the
   guards that `stet add` counts are still tested as they run, but can't fail. A length that's out of
   range, or a bin past it in `layout.slot`, panics in your own code.

@@ -151,6 +151,11 @@ test "a fold goes ahead exactly when no float would change by more than the tole
   }
 }
 
+test "going from a whole layout to :half is a fold, even where their sizes are equal" {
+  expect convert([1.0, 2.0], full, half, 1) fails :not_mirrored(0)
+  expect convert([1.0, 0.0, 3.0, 4.0], full, half, 2) fails :not_mirrored(1)
+}
+
 test "a zero that unfolding adds is positive" {
   to = Layout { bins: :half, sign: each(:negative, :positive) }
   expect bits(convert([1.0, 2.0], tucked, to, 2)) == bits([1.0, 0.0, 2.0, 0.0])

@@ -87,6 +87,16 @@ test "a NaN mirrors nothing, but an infinity mirrors itself" {
   ) fails :not_mirrored(2)
 }
 
+test "a difference is rounded before it's compared with the tolerance" {
+  expect check_mirrored([0.0, 0.0, 1.0, 0.0, -F64.epsilon() / 2.0, 0.0], full, 3, 1.0) succeeds
+  expect check_mirrored(
+    [0.0, 0.0, 1.0, 0.0, -F64.epsilon(), 0.0],
+    full,
+    3,
+    1.0,
+  ) fails :not_mirrored(1)
+}
+
 test "the lowest bin at fault is the one reported" {
   var whole = samples.mirrored<F64>(76)
   for bin in [38, 30, 76 - 9] { whole.imaginaries[bin] += 1.0 }

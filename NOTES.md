@@ -5,7 +5,13 @@
   length shares that value between two bins. A half layout stores only one of them, so it can't
   keep a value whose half underflows (some below about 2e-38 in F32, or 4e-308 in F64). The spec
   says that trimming restores the original, so such a call is refused, unless the caller's tolerance
-  covers the loss. Any tolerance above zero does.
+  covers the loss. Any tolerance above zero does. A whole layout keeps it, in two shares that differ
+  by the smallest float. So a real signal's padded spectrum then needs such a tolerance to be folded.
+  Equal shares would keep it mirrored, but trimming wouldn't restore it.
+- **Should padding and trimming `:half` restore Nyquist's imaginary slot?** A real signal has zero
+  there, so padding drops it, and is refused unless it's within the tolerance. It comes back as +0,
+  even if it was -0. Keeping it would mean that trimming left an imaginary part at Nyquist for
+  ordinary real signals too.
 - **Is the tolerance absolute or relative?** It's absolute, and applies to each real and each
   imaginary part by itself, so it's the most that folding may change any one number by.
 - **Should a difference be compared with the tolerance exactly?** It's rounded to the spectrum's own

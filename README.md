@@ -74,8 +74,9 @@ each frequency with its negative, which for a real signal flips the signs of the
   **Trimming** to an even length adds the two. Nothing is rescaled, so to resample a signal, multiply
   by `new_length / length` yourself.
 - **Padding a half layout** of even length fails if it would lose more than the tolerance. That takes
-  an imaginary part at Nyquist, or a Nyquist value so near zero that its half underflows. If your
-  signal can fade to nothing, pass a tolerance above zero.
+  an imaginary part at Nyquist, or a Nyquist value so near zero that its half underflows. A whole layout
+  splits such a value unevenly, which a later fold notices. So if your signal can fade to nothing, pass
+  both calls a tolerance above zero.
 - **Some layouts coincide** at some lengths, and `identify` then lists them all. An odd and an even
   length together leave just one, if both are 5 or more.
 

@@ -132,6 +132,13 @@ test "a Nyquist value whose half underflows comes back, or is refused" {
   }
 }
 
+test "a whole spectrum that's padded with such a value is only mirrored within the smallest float" {
+  (layout, smallest) = (each(samples.whole_layouts()), samples.smallest<F32>())
+  padded = resize(with_nyquist(layout, 4, each(1, 3, -5) * smallest), layout, 4, 6)
+  expect check_mirrored(padded, layout, 6) fails :not_mirrored(2)
+  expect check_mirrored(padded, layout, 6, smallest) succeeds
+}
+
 test "an imaginary part at Nyquist isn't dropped unless it's within the tolerance" {
   input = [1.0, 0.0, 6.0, 0.25]
   var output = [7.0; 6]

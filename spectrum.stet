@@ -41,7 +41,7 @@ Problem is Shown {
         "the input has {sizes.actual} floats, and should have {sizes.expected}"
       :wrong_output_size(sizes) =>
         "the output has {sizes.actual} floats, and should have {sizes.expected}"
-      :bad_tolerance => "the tolerance is negative or isn't a number"
+      :bad_tolerance => "the tolerance is negative, isn't a number, or is a relative one above 0.5"
       :not_mirrored(bin) => "bin {bin} isn't mirrored within the tolerance"
       :nyquist_too_small =>
         "the Nyquist value is too small to halve exactly, so padding needs a tolerance"
@@ -214,13 +214,13 @@ pub fn test_signal<T: Float + Ordered>(length: Length) -> List<T> {
 
 // Finds the layout of a routine, from the spectrum that it gave for `test_signal(length)`. The
 // routine may scale its output by any positive gain. `relative_tolerance` is the error that's
-// allowed in each float, as a fraction of the largest.
+// allowed in each float, as a fraction of the largest. It can be up to 0.5.
 pub fn identify<T: Float + Ordered>(
   observed: [T],
   length: Length,
   relative_tolerance: F64 = 1e-3,
 ) -> Identity fails Problem {
-  claim succeeds == (relative_tolerance >= 0.0)
+  claim succeeds == (0.0 <= relative_tolerance <= 0.5)
 
   // A layout is only named if it fits, at the gain that's given with it.
   claim if succeeds {
@@ -242,7 +242,7 @@ pub fn identify<T: Float + Ordered>(
 
   claim never panics
 
-  check_tolerance(relative_tolerance)
+  check_relative_tolerance(relative_tolerance)
   matches = identifying.matches(observed, length, relative_tolerance)
   match matches.size {
     0 => :unknown
@@ -314,4 +314,10 @@ inline fn check_nyquist<T: Float + Ordered>(
 
 inline fn check_tolerance<T: Float + Ordered>(tolerance: T) fails Problem {
   if tolerance.is_nan() or tolerance < 0 { fail :bad_tolerance }
+}
+
+// With much more room than this, a silent or negated output would fit.
+fn check_relative_tolerance(tolerance: F64) fails Problem {
+  check_tolerance(tolerance)
+  if tolerance > 0.5 { fail :bad_tolerance }
 }

@@ -103,3 +103,15 @@ test "silence, a negative gain and a wrong size are unknown" {
   expect identify(output_of(full, 12), 1 << 47) == :unknown
   expect identify(List<F64>(), 1) == :unknown
 }
+
+test "a silent or negated output is unknown at the largest tolerance" {
+  (layout, length) = (each(Layout.all()), each(1..=20))
+  expect identify(List.filled(layout.size(length), 0.0), length, 0.5) == :unknown
+  expect identify(output_of(layout, length).map(x => -x), length, 0.5) == :unknown
+}
+
+test "a relative tolerance above 0.5 is refused" {
+  tolerance = each(0.5.nextafter(1.0), 0.51, 1.0, F64.infinity())
+  gain = each(0.0, -1.0, 1.0)
+  expect identify(output_of(full, 12).map(x => gain * x), 12, tolerance) fails :bad_tolerance
+}

@@ -28,7 +28,8 @@ test "a problem prints as a message" {
   sizes = Sizes { expected: 4, actual: 3 }
   expect "{Problem.wrong_input_size(sizes)}" == "the input has 3 floats, and should have 4"
   expect "{Problem.wrong_output_size(sizes)}" == "the output has 3 floats, and should have 4"
-  expect "{Problem.bad_tolerance}" == "the tolerance is negative or isn't a number"
+  expect "{Problem.bad_tolerance}"
+    == "the tolerance is negative, isn't a number, or is a relative one above 0.5"
   expect "{Problem.not_mirrored(7)}" == "bin 7 isn't mirrored within the tolerance"
   expect "{Problem.nyquist_too_small}"
     == "the Nyquist value is too small to halve exactly, so padding needs a tolerance"

@@ -10,6 +10,7 @@ import ./model
 import ./pacing { AtOnce, Pace }
 import ./places { Places }
 import ./resizing
+import ./scales
 import ./threading { Threaded }
 
 pub type Layout = layouts.Layout
@@ -18,6 +19,8 @@ pub type Parts = layouts.Parts
 pub type Sign = layouts.Sign
 pub type Part = layouts.Part
 pub type Length = layouts.Length
+pub type Rule = scales.Rule
+pub type Scale = scales.Scale
 pub type Match = identifying.Match
 
 // Layouts can coincide at one length and differ at another, so `several` means that this length
@@ -30,6 +33,7 @@ pub type Problem =
   | bad_tolerance
   | not_mirrored(Size)  // It holds the lowest bin that's at fault.
   | nyquist_too_small
+  | bad_scale
 
 // Sizes in floats.
 pub data Sizes { expected: Size, actual: Size }
@@ -45,6 +49,7 @@ Problem is Shown {
       :not_mirrored(bin) => "bin {bin} isn't mirrored within the tolerance"
       :nyquist_too_small =>
         "the Nyquist value is too small to halve exactly, so padding needs a tolerance"
+      :bad_scale => "a constant isn't positive and finite, or the factor isn't a normal float"
     }
   }
 }
@@ -179,6 +184,18 @@ pub fn resize_into<T: Float + Ordered>(
     is_zeroed: false,
     pace: AtOnce {},
   )
+}
+
+// Returns the factor that a hand-over multiplies by, which is
+// (wanted gain at `new_length` / given gain at `length`) * (`new_length` / `length`).
+// It's worked out in F64, and then rounded.
+pub fn hand_over_factor<T: Float + Ordered>(
+  from: Scale,
+  length: Length,
+  to: Scale,
+  new_length: Length,
+) -> T fails Problem {
+  scales.factor<T>(from, length, to, new_length) else fail :bad_scale
 }
 
 // Fails unless the spectrum could be a real signal's. Each negative frequency has to be the

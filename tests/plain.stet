@@ -2,7 +2,7 @@
 // the descriptions of the layouts, and must call none of the package's code.
 
 import math { tau }
-import spectrum { Layout, Part }
+import spectrum { Layout, Part, Scale }
 
 // Says which number a slot holds.
 pub data Label { bin: Int, part: Part }
@@ -140,6 +140,19 @@ fn resize_line<T: Float + Ordered>(before: [T], new_length: Int) -> List<T> {
   }
 
   after
+}
+
+pub fn gain(scale: Scale, length: Int) -> F64 {
+  match scale.rule {
+    :plain => scale.constant
+    :over_sqrt_n => scale.constant / F64(length).sqrt()
+    :over_n => scale.constant / F64(length)
+  }
+}
+
+pub fn factor(from: Scale, length: Int, to: Scale, new_length: Int) -> F64 {
+  if from == to and (length == new_length or to.rule is :over_n) { return 1.0 }
+  (gain(to, new_length) / gain(from, length)) * (F64(new_length) / F64(length))
 }
 
 // The spectrum of a real signal, by the definition of the DFT.

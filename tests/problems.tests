@@ -33,4 +33,6 @@ test "a problem prints as a message" {
   expect "{Problem.not_mirrored(7)}" == "bin 7 isn't mirrored within the tolerance"
   expect "{Problem.nyquist_too_small}"
     == "the Nyquist value is too small to halve exactly, so padding needs a tolerance"
+  expect "{Problem.bad_scale}"
+    == "a constant isn't positive and finite, or the factor isn't a normal float"
 }

@@ -4,7 +4,7 @@ import ./kernels { Change, signed }
 import ./layouts { Layout, Part }
 import ./model
 import ./pacing { Pace }
-import ./places { Places }
+import ./places { Frequency, Places }
 import ./runs
 
 // Whether `to` leaves out numbers that `from` stores.
@@ -49,6 +49,20 @@ pub inline fn convert<T: Float + Ordered>(
     if to.layout.is_half() { return }
     convert_side(input, from, not swaps, edit output, to, true, Change { reverse: swaps }, pace)
   }
+}
+
+// Reads any frequency but DC, or its negative, as converting to another layout would give it.
+pub inline fn converted_bin<T: Float + Ordered>(
+  input: [T],
+  from: Places,
+  to: Layout,
+  frequency: Frequency,
+  is_negative: Bool,
+) -> (T, T) {
+  reads_mirror = is_negative != (from.layout.sign != to.sign)
+  (real, imaginary) = from.bin(frequency, reads_mirror).get(input)
+  is_left_out = reads_mirror and from.layout.is_half() and 2 * frequency < from.length
+  (real, signed(imaginary, is_left_out))
 }
 
 // Fills the output's positive frequencies or its negative ones, from one side of the input.

@@ -1,5 +1,5 @@
-// The vector loops, which reverse, interleave, negate and compare floats and know nothing about
-// layouts.
+// The vector loops, which reverse, interleave, negate, multiply and compare floats and know nothing
+// about layouts.
 //
 // A *line* is a slice of real parts or of imaginary parts, and *pairs* are the two interleaved.
 // Each loop works a row at a time, and only a slice that's shorter than a row needs scalar code.
@@ -235,6 +235,10 @@ pub simd fn clear<T: Float + Ordered>(edit values: [T], slot: Int) {
   } else {
     write_rows(edit values, slot, 1, _ => [T(0); lanes])
   }
+}
+
+pub simd fn multiply<T: Float + Ordered>(edit values: [T], factor: T) {
+  for edit value in values { value *= factor }
 }
 
 pub simd fn lines_are_mirrored<T: Float + Ordered>(

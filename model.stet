@@ -215,3 +215,38 @@ pub spec fn can_resize<T: Float + Ordered>(
   is_mirrored_at(input, layout, length, length / 2, tolerance)
     and (nyquist.is_nan() or is_within(nyquist / 2 + nyquist / 2, nyquist, tolerance))
 }
+
+// One part of a bin, once the spectrum has been converted and then padded or trimmed.
+pub spec fn handed_number<T: Float + Ordered>(
+  input: [T],
+  from: Layout,
+  length: Length,
+  to: Layout,
+  new_length: Length,
+  bin: Int,
+  part: Part,
+) -> T {
+  require input.size == from.size(length), 0 <= bin < new_length
+
+  if new_length == length { return converted_number(input, from, to, length, bin, part) }
+
+  is_negative = 2 * bin > new_length
+  frequency = if is_negative { new_length - bin } else { bin }
+  shorter = min(length, new_length)
+  if 2 * frequency > shorter { return 0 }
+
+  above = converted_number(input, from, to, length, frequency, part)
+  below = converted_number(input, from, to, length, mirror(length, frequency), part)
+  if 2 * frequency < shorter {
+    return if is_negative { below } else { above }
+  }
+
+  // This is the shorter length's Nyquist. In a half layout it's real, and a fold has dropped
+  // `below`.
+  if to.is_half() and part is :imaginary { return 0 }
+  if new_length < length {
+    return above + if to.is_half() { above } else { below }
+  }
+
+  if is_negative and not can_halve(above) { above - above / 2 } else { above / 2 }
+}

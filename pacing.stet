@@ -50,6 +50,8 @@ pub trait Pace {
       identical(output[to.imaginary_start + i], extracted_item(pairs, 1, i, changes.imaginary))
     }
 
+  multiply<T: Float + Ordered>(self, edit values: [T], factor: T)
+
   lines_are_mirrored<T: Float + Ordered>(
     self,
     a: [T],
@@ -143,6 +145,10 @@ pub AtOnce is Pace {
         changes.imaginary,
       )
     }
+  }
+
+  inline fn multiply<T: Float + Ordered>(self, edit values: [T], factor: T) {
+    kernels.multiply(edit values, factor)
   }
 
   inline fn lines_are_mirrored<T: Float + Ordered>(

@@ -43,6 +43,23 @@ pub spec fn Run.is_all_that_changed<T: Float + Ordered>(self, before: [T], after
     and every slot in 0..after.size { @has(slot) or identical(after[slot], before[slot]) }
 }
 
+// The run's first `count` bins, or its last.
+pub inline fn Run.end(self, count: Frequency, is_last: Bool) -> Run {
+  (before, after) = if is_last { (@count - count, 0) } else { (0, @count - count) }
+  (real, imaginary) = match @parts {
+    :interleaved => (2 * before, 2 * before)
+    :split => (before, before)
+    :split_reversed => (before, after)
+  }
+
+  Run {
+    parts: @parts,
+    count,
+    real_start: @real_start + real,
+    imaginary_start: @imaginary_start + imaginary,
+  }
+}
+
 pub type Frequency = Int where 0 <= it <= 1 << 46
 
 // Where a layout keeps the numbers of a spectrum of one length. A half layout's negative

@@ -1,8 +1,9 @@
 // Pads and trims a spectrum at its highest frequencies.
 
+import ./converting { converted_bin }
 import ./kernels { is_near }
 import ./layouts { Part }
-import ./model { resized_number }
+import ./model
 import ./pacing { Pace }
 import ./places { Places }
 import ./runs
@@ -91,14 +92,14 @@ inline fn resize_side<T: Float + Ordered>(
   if to.length > from.length { to.end(is_negative).set(edit output, T(0), T(0)) }
 }
 
-// Writes the highest frequency that both lengths have, and its negative.
-inline fn resize_highest<T: Float + Ordered>(
+// Writes the highest frequency that both lengths have, and its negative. The layouts may differ.
+pub inline fn resize_highest<T: Float + Ordered>(
   input: [T],
   from: Places,
   edit output: [T],
   to: Places,
 ) {
-  proved require from.layout == to.layout, input.size == from.size(), output.size == to.size()
+  proved require input.size == from.size(), output.size == to.size()
   proved require to.length != from.length, to.length > 1, from.length > 1
 
   claim every bin in 0..to.length {
@@ -107,7 +108,7 @@ inline fn resize_highest<T: Float + Ordered>(
         identical(
           output[slot],
           if min(bin, to.length - bin) == min(from.highest(), to.highest()) {
-            resized_number(input, from.layout, from.length, to.length, bin, part)
+            model.handed_number(input, from.layout, from.length, to.layout, to.length, bin, part)
           } else {
             (old output)[slot]
           },
@@ -120,7 +121,7 @@ inline fn resize_highest<T: Float + Ordered>(
   highest = shorter >> 1
   is_nyquist = shorter & 1 == 0
   is_padding = to.length > from.length
-  (real, imaginary) = from.bin(highest, false).get(input)
+  (real, imaginary) = converted_bin(input, from, to.layout, highest, false)
   above = to.bin(highest, false)
 
   if to.layout.is_half() {
@@ -134,7 +135,7 @@ inline fn resize_highest<T: Float + Ordered>(
     return
   }
 
-  (real_below, imaginary_below) = from.bin(highest, true).get(input)
+  (real_below, imaginary_below) = converted_bin(input, from, to.layout, highest, true)
   below = to.bin(highest, true)
   if not is_nyquist {
     above.set(edit output, real, imaginary)

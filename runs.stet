@@ -147,6 +147,15 @@ inline fn resize_line<T: Float + Ordered>(
   }
 }
 
+pub inline fn clear<T: Float + Ordered>(edit output: [T], run: Run) {
+  if run.parts is :interleaved {
+    kernels.clear(edit pairs_of(edit output, run), run.real_start)
+  } else {
+    kernels.clear(edit reals_of(edit output, run), run.real_start)
+    kernels.clear(edit imaginaries_of(edit output, run), run.imaginary_start)
+  }
+}
+
 // Whether each bin of one run is within the tolerance of the conjugate of its mirror in the other.
 pub inline fn are_mirrored<T: Float + Ordered>(
   values: [T],

@@ -2,12 +2,14 @@
 //
 // A routine's *gain* is how many times larger its numbers are than an unscaled DFT's.
 
-import ./layouts { Length }
+import ./layouts { Layout, Length }
 
 // What a routine divides by, at length n.
 pub type Rule = plain | over_sqrt_n | over_n
 
 pub data Scale { constant: F64 = 1.0, rule: Rule = :plain }
+
+pub data Convention { layout: Layout, scale: Scale = Scale {} }
 
 // The gain at a length is the constant over this.
 pub inline fn Rule.divisor(self, length: Length) -> F64 {

@@ -3,6 +3,7 @@
 pub module
 
 import ./converting
+import ./handing
 import ./identifying
 import ./layouts
 import ./mirroring
@@ -21,6 +22,7 @@ pub type Part = layouts.Part
 pub type Length = layouts.Length
 pub type Rule = scales.Rule
 pub type Scale = scales.Scale
+pub type Convention = scales.Convention
 pub type Match = identifying.Match
 
 // Layouts can coincide at one length and differ at another, so `several` means that this length
@@ -139,7 +141,7 @@ pub fn resize<T: Float + Ordered>(
 
   check_input(input, layout, length, tolerance)
   source = Places(layout, length)
-  check_nyquist(input, source, new_length, tolerance)
+  check_nyquist(input, source, layout, new_length, tolerance)
   var output = List.filled(layout.size(new_length), T(0))
   resizing.resize(
     input,
@@ -175,7 +177,7 @@ pub fn resize_into<T: Float + Ordered>(
   check_input(input, layout, length, tolerance)
   check_output(output, layout, new_length)
   source = Places(layout, length)
-  check_nyquist(input, source, new_length, tolerance)
+  check_nyquist(input, source, layout, new_length, tolerance)
   resizing.resize(
     input,
     source,
@@ -184,6 +186,50 @@ pub fn resize_into<T: Float + Ordered>(
     is_zeroed: false,
     pace: AtOnce {},
   )
+}
+
+// Returns the spectrum of the same wave at the same level, in another convention and at another
+// length. Its numbers are those of `convert` at the old length, then `resize` in the new layout,
+// and then multiplying each by `hand_over_factor`. It's refused as the first of those to fail would
+// be, so the tolerance is in the input's units.
+//
+// A large spectrum is handed over on several threads.
+pub fn hand_over<T: Float + Ordered>(
+  input: [T],
+  from: Convention,
+  length: Length,
+  to: Convention,
+  new_length: Length,
+  tolerance: T = 0,
+) -> List<T> fails Problem {
+  check_input(input, from.layout, length, tolerance)
+  (source, target) = (Places(from.layout, length), Places(to.layout, new_length))
+  check_fold(input, source, to.layout, tolerance, Threaded {})
+  check_nyquist(input, source, to.layout, new_length, tolerance)
+  factor = hand_over_factor<T>(from.scale, length, to.scale, new_length)
+  var output = List.filled(to.layout.size(new_length), T(0))
+  handing.hand_over(input, source, edit output, target, factor, is_zeroed: true, pace: Threaded {})
+  output
+}
+
+// Like `hand_over`, but fills a buffer of `to.layout.size(new_length)` floats. It doesn't allocate,
+// or use other threads.
+pub fn hand_over_into<T: Float + Ordered>(
+  input: [T],
+  from: Convention,
+  length: Length,
+  edit output: [T],
+  to: Convention,
+  new_length: Length,
+  tolerance: T = 0,
+) fails Problem {
+  check_input(input, from.layout, length, tolerance)
+  (source, target) = (Places(from.layout, length), Places(to.layout, new_length))
+  check_fold(input, source, to.layout, tolerance, AtOnce {})
+  check_output(output, to.layout, new_length)
+  check_nyquist(input, source, to.layout, new_length, tolerance)
+  factor = hand_over_factor<T>(from.scale, length, to.scale, new_length)
+  handing.hand_over(input, source, edit output, target, factor, is_zeroed: false, pace: AtOnce {})
 }
 
 // Returns the factor that a hand-over multiplies by, which is
@@ -286,7 +332,7 @@ inline fn check_and_convert<T: Float + Ordered>(
   pace: any Pace,
 ) fails Problem {
   source = Places(from, length)
-  if converting.folds(from, to) { check_mirror(input, source, tolerance, pace) }
+  check_fold(input, source, to, tolerance, pace)
   converting.convert(input, source, edit output, Places(to, length), pace)
 }
 
@@ -307,6 +353,16 @@ inline fn check_output<T>(output: [T], layout: Layout, length: Length) fails Pro
   }
 }
 
+inline fn check_fold<T: Float + Ordered>(
+  input: [T],
+  from: Places,
+  to: Layout,
+  tolerance: T,
+  pace: any Pace,
+) fails Problem {
+  if converting.folds(from.layout, to) { check_mirror(input, from, tolerance, pace) }
+}
+
 inline fn check_mirror<T: Float + Ordered>(input: [T], places: Places, tolerance: T, pace: any Pace)
     fails Problem {
   if mirroring.first_unmirrored_bin(input, places, tolerance, pace) is some(bin) {
@@ -314,14 +370,16 @@ inline fn check_mirror<T: Float + Ordered>(input: [T], places: Places, tolerance
   }
 }
 
-// Fails if padding a half layout would lose more of its Nyquist value than the tolerance.
+// Fails if `to` is a half layout, and padding in it would lose more of the input's Nyquist value
+// than the tolerance.
 inline fn check_nyquist<T: Float + Ordered>(
   input: [T],
   places: Places,
+  to: Layout,
   new_length: Length,
   tolerance: T,
 ) fails Problem {
-  if not places.layout.is_half() or places.is_odd() or new_length <= places.length { return }
+  if not to.is_half() or places.is_odd() or new_length <= places.length { return }
   if not mirroring.is_highest_mirrored(input, places, tolerance) {
     fail :not_mirrored(places.highest())
   }

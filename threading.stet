@@ -68,6 +68,10 @@ pub Threaded is Pace {
     )
   }
 
+  fn multiply<T: Float + Ordered>(self, edit values: [T], factor: T) {
+    @fill(edit values, (_, edit piece) => kernels.multiply(edit piece, factor))
+  }
+
   fn lines_are_mirrored<T: Float + Ordered>(
     self,
     a: [T],

@@ -1,5 +1,6 @@
 // A real piece is too large for these tests, so they cut small spectra into small pieces.
 import ./converting
+import ./handing
 import ./layouts { Layout }
 import ./mirroring
 import ./places { Places }
@@ -29,6 +30,18 @@ test "resizing in pieces agrees with the plain version" {
   (from, to) = (Places(layout, length), Places(layout, new_length))
   resizing.resize(input, from, edit output, to, is_zeroed: true, pace: each_pace())
   expect bits(output) == bits(plain.resize(input, layout, length, new_length))
+}
+
+test "handing over in pieces agrees with the plain version" {
+  (from, new_length, pace) = (each(Layout.all()), each(111, 113, 226), each_pace())
+  input = samples.distinct<F32>(from, 113)
+  for to in Layout.all().filter(layout => layout.bins is :centered | :half_tucked) {
+    var output = List.filled(to.size(new_length), F32(0))
+    (source, target) = (Places(from, 113), Places(to, new_length))
+    handing.hand_over(input, source, edit output, target, 0.3, is_zeroed: true, pace: pace)
+    resized = plain.resize(plain.convert(input, from, to, 113), to, 113, new_length)
+    expect bits(output) == bits(resized.map(x => x * 0.3))
+  }
 }
 
 test "checking in pieces finds a miss in any of them" {

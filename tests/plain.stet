@@ -2,7 +2,7 @@
 // the descriptions of the layouts, and must call none of the package's code.
 
 import math { tau }
-import spectrum { Layout, Part, Scale }
+import spectrum { Convention, Layout, Part, Scale }
 
 // Says which number a slot holds.
 pub data Label { bin: Int, part: Part }
@@ -153,6 +153,18 @@ pub fn gain(scale: Scale, length: Int) -> F64 {
 pub fn factor(from: Scale, length: Int, to: Scale, new_length: Int) -> F64 {
   if from == to and (length == new_length or to.rule is :over_n) { return 1.0 }
   (gain(to, new_length) / gain(from, length)) * (F64(new_length) / F64(length))
+}
+
+pub fn hand_over<T: Float + Ordered>(
+  input: [T],
+  from: Convention,
+  length: Int,
+  to: Convention,
+  new_length: Int,
+) -> List<T> {
+  rounded = T(factor(from.scale, length, to.scale, new_length))
+  converted = convert(input, from.layout, to.layout, length)
+  resize(converted, to.layout, length, new_length).map(x => x * rounded)
 }
 
 // The spectrum of a real signal, by the definition of the DFT.

@@ -3,7 +3,7 @@
 import ./converting
 import ./kernels { Change }
 import ./pacing { Pace }
-import ./places { Places }
+import ./places { Frequency, Places }
 import ./resizing
 import ./runs
 
@@ -24,7 +24,30 @@ pub inline fn hand_over<T: Float + Ordered>(
     convert_and_resize(input, from, edit output, to, is_zeroed, pace)
   }
 
-  if factor != 1 { pace.multiply(edit output, factor) }
+  if factor == 1 { return }
+
+  // Padding stays zero, and a new list's is slow to touch for the first time.
+  if from.highest() < to.highest() {
+    multiply_up_to(edit output, to, from.highest(), factor, pace)
+  } else {
+    pace.multiply(edit output, 0, factor)
+  }
+}
+
+// Multiplies DC, and the frequencies up to `highest` and their negatives.
+inline fn multiply_up_to<T: Float + Ordered>(
+  edit values: [T],
+  places: Places,
+  highest: Frequency,
+  factor: T,
+  pace: any Pace,
+) {
+  (real, imaginary) = places.dc().get(values)
+  places.dc().set(edit values, real * factor, imaginary * factor)
+  runs.multiply(edit values, places.run(false).end(highest, is_last: false), factor, pace)
+  if not places.layout.is_half() {
+    runs.multiply(edit values, places.run(true).end(highest, is_last: true), factor, pace)
+  }
 }
 
 inline fn convert_and_resize<T: Float + Ordered>(

@@ -237,8 +237,21 @@ pub simd fn clear<T: Float + Ordered>(edit values: [T], slot: Int) {
   }
 }
 
-pub simd fn multiply<T: Float + Ordered>(edit values: [T], factor: T) {
-  for edit value in values { value *= factor }
+pub simd fn multiply<T: Float + Ordered>(edit values: [T], slot: Int, factor: T) {
+  size = values.size
+  if size < lanes {
+    for i in 0..size { values[i] *= factor }
+    return
+  }
+
+  // The first and the last row overlap the others, so they're read before anything is written.
+  (first, last) = (load(values, 0), load(values, size - lanes))
+  for at in lanes - (slot & (lanes - 1))..size - lanes by lanes {
+    store(times(load(values, at), factor), edit values, at)
+  }
+
+  store(times(first, factor), edit values, 0)
+  store(times(last, factor), edit values, size - lanes)
 }
 
 pub simd fn lines_are_mirrored<T: Float + Ordered>(
@@ -453,5 +466,11 @@ inline fn pairs_changed<T: Float + Ordered>(row: Row<T>, change: Change) -> Row<
     for k in 0..lanes { out[k] = signed(out[k], k % 2 == 1) }
   }
 
+  out
+}
+
+inline fn times<T: Float + Ordered>(row: Row<T>, factor: T) -> Row<T> {
+  var out = row
+  for k in 0..lanes { out[k] = row[k] * factor }
   out
 }

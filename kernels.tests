@@ -78,6 +78,13 @@ test "a line is cleared" {
   expect line.all(x => x.bits() == 0)
 }
 
+test "each number is multiplied just once, though rows overlap" {
+  line = counting(each(0..=most_items), 1)
+  var out = copy line
+  multiply(edit out, each_slot(), 0.3)
+  expect bits(out) == bits(line.map(x => x * 0.3))
+}
+
 test "a miss is found wherever it is" {
   (size, slot) = (each(0..=most_items), each_slot())
   line = counting(size, 1)

@@ -50,7 +50,7 @@ pub trait Pace {
       identical(output[to.imaginary_start + i], extracted_item(pairs, 1, i, changes.imaginary))
     }
 
-  multiply<T: Float + Ordered>(self, edit values: [T], factor: T)
+  multiply<T: Float + Ordered>(self, edit values: [T], slot: Int, factor: T)
 
   lines_are_mirrored<T: Float + Ordered>(
     self,
@@ -147,8 +147,8 @@ pub AtOnce is Pace {
     }
   }
 
-  inline fn multiply<T: Float + Ordered>(self, edit values: [T], factor: T) {
-    kernels.multiply(edit values, factor)
+  inline fn multiply<T: Float + Ordered>(self, edit values: [T], slot: Int, factor: T) {
+    kernels.multiply(edit values, slot, factor)
   }
 
   inline fn lines_are_mirrored<T: Float + Ordered>(

@@ -156,6 +156,15 @@ pub inline fn clear<T: Float + Ordered>(edit output: [T], run: Run) {
   }
 }
 
+pub inline fn multiply<T: Float + Ordered>(edit output: [T], run: Run, factor: T, pace: any Pace) {
+  if run.parts is :interleaved {
+    pace.multiply(edit pairs_of(edit output, run), run.real_start, factor)
+  } else {
+    pace.multiply(edit reals_of(edit output, run), run.real_start, factor)
+    pace.multiply(edit imaginaries_of(edit output, run), run.imaginary_start, factor)
+  }
+}
+
 // Whether each bin of one run is within the tolerance of the conjugate of its mirror in the other.
 pub inline fn are_mirrored<T: Float + Ordered>(
   values: [T],

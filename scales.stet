@@ -2,6 +2,7 @@
 //
 // A routine's *gain* is how many times larger its numbers are than an unscaled DFT's.
 
+import hint
 import ./layouts { Layout, Length }
 
 // What a routine divides by, at length n.
@@ -20,28 +21,50 @@ pub inline fn Rule.divisor(self, length: Length) -> F64 {
   }
 }
 
+pub inline fn Scale.gain(self, length: Length) -> F64 {
+  if @rule is :plain { @constant } else { @constant / @rule.divisor(length) }
+}
+
 pub inline fn is_positive_and_finite(x: F64) -> Bool { x > 0.0 and x.is_finite() }
 
 // Returns what a resized spectrum is multiplied by to keep its wave's level, or none if a constant
 // or the factor is out of range.
-pub fn factor<T: Float + Ordered>(
+pub inline fn factor<T: Float + Ordered>(
   from: Scale,
   length: Length,
   to: Scale,
   new_length: Length,
 ) -> T? {
-  if not is_positive_and_finite(from.constant) or not is_positive_and_finite(to.constant) {
+  // With constants in this range, no step of the formula can overflow or underflow.
+  is_ordinary = 1e-100 <= from.constant <= 1e100 and 1e-100 <= to.constant <= 1e100
+  if not is_ordinary
+      and not (is_positive_and_finite(from.constant) and is_positive_and_finite(to.constant)) {
     return none
   }
 
   // The formula's roundings wouldn't always cancel.
   if from == to and (length == new_length or from.rule is :over_n) { return T(1) }
 
-  // The constants' exponents are set aside, so that nothing overflows or underflows on the way.
+  rounded = T(
+    if is_ordinary {
+      ratio(from, length, to, new_length)
+    } else {
+      extreme_ratio(from, length, to, new_length)
+    }
+  )
+  if T.smallest_normal() <= rounded <= T.max_value() { rounded } else { none }
+}
+
+inline fn ratio(from: Scale, length: Length, to: Scale, new_length: Length) -> F64 {
+  (to.gain(new_length) / from.gain(length)) * (F64(new_length) / F64(length))
+}
+
+// This sets the constants' exponents aside, so that nothing overflows or underflows on the way. It
+// would suit any constants, but is slower.
+fn extreme_ratio(from: Scale, length: Length, to: Scale, new_length: Length) -> F64 {
+  hint.no_inline()
   (given, given_exponent) = from.constant.frexp()
   (wanted, wanted_exponent) = to.constant.frexp()
-  gain_ratio = (wanted / to.rule.divisor(new_length)) / (given / from.rule.divisor(length))
-  length_ratio = F64(new_length) / F64(length)
-  rounded = T((gain_ratio * length_ratio).ldexp(wanted_exponent - given_exponent))
-  if rounded.is_finite() and rounded >= T.smallest_normal() { rounded } else { none }
+  ratio(Scale { ..from, constant: given }, length, Scale { ..to, constant: wanted }, new_length)
+    .ldexp(wanted_exponent - given_exponent)
 }

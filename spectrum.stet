@@ -235,7 +235,7 @@ pub fn hand_over_into<T: Float + Ordered>(
 // Returns the factor that a hand-over multiplies by, which is
 // (wanted gain at `new_length` / given gain at `length`) * (`new_length` / `length`).
 // It's worked out in F64, and then rounded.
-pub fn hand_over_factor<T: Float + Ordered>(
+pub inline fn hand_over_factor<T: Float + Ordered>(
   from: Scale,
   length: Length,
   to: Scale,

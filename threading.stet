@@ -68,8 +68,8 @@ pub Threaded is Pace {
     )
   }
 
-  fn multiply<T: Float + Ordered>(self, edit values: [T], factor: T) {
-    @fill(edit values, (_, edit piece) => kernels.multiply(edit piece, factor))
+  fn multiply<T: Float + Ordered>(self, edit values: [T], slot: Int, factor: T) {
+    @fill(edit values, (at, edit piece) => kernels.multiply(edit piece, slot +% at, factor))
   }
 
   fn lines_are_mirrored<T: Float + Ordered>(

@@ -2,7 +2,7 @@
 // time. test/built.sh runs this.
 
 import random
-import spectrum { Layout, Length, Part, Parts }
+import spectrum { Convention, Layout, Length, Part, Parts, Scale }
 import ./plain
 import ./refusals { refused_bins }
 import ./samples { bits }
@@ -45,6 +45,24 @@ fn resized<T: Float + Ordered>(
   output
 }
 
+fn check_hand_over<T: Float + Ordered>(
+  input: [T],
+  given: Layout,
+  length: Length,
+  wanted: Layout,
+  new_length: Length,
+  what: Str,
+) {
+  from = Convention { layout: given, scale: Scale { rule: :over_sqrt_n } }
+  to = Convention { layout: wanted, scale: Scale { constant: 0.3 } }
+  expected = bits(plain.hand_over(input, from, length, to, new_length))
+  returned = spectrum.hand_over(input, from, length, to, new_length, T.infinity())
+  check(bits(returned) == expected, "handing over to {new_length}, {what}")
+  var output = samples.unwritten<T>(wanted, new_length)
+  spectrum.hand_over_into(input, from, length, edit output, to, new_length, T.infinity())
+  check(bits(output) == expected, "handing over into a buffer of {new_length}, {what}")
+}
+
 // Takes a random real signal's spectrum through each call.
 fn check_calls<T: Float + Ordered>(from: Layout, to: Layout, length: Length) {
   what = "{from} to {to}, at length {length} in F{T.float_bits()}"
@@ -60,6 +78,10 @@ fn check_calls<T: Float + Ordered>(from: Layout, to: Layout, length: Length) {
   padded = resized(input, from, length, padded_length, what)
   trimmed = resized(padded, from, padded_length, length, what)
   check(bits(trimmed) == bits(input), "trimming {what}")
+
+  for new_length in [2 * length / 3, length, padded_length] {
+    check_hand_over(input, from, length, to, new_length, what)
+  }
 
   if not from.is_half() and to.is_half() {
     for part in Part.all {

@@ -1,11 +1,14 @@
 // Works out a routine's layout from what it makes of a known signal.
 
+part conventions
+
 import math { tau }
 import ./converting
 import ./layouts { Layout, Length, Part }
 import ./model
 import ./pacing { AtOnce }
 import ./places { Places }
+import ./scales { Convention, Rule, Scale, is_positive_and_finite }
 
 // A layout that fits, and how many times larger the routine's numbers are than an unscaled DFT's.
 pub data Match { layout: Layout, gain: F64 }
@@ -150,13 +153,7 @@ fn fitting_gain<T: Float + Ordered>(
     none => every gain: F64 { not fits_at(observed, layout, length, gain, tolerance) }
   }
 
-  converting.convert(
-    known,
-    Places(known_layout, length),
-    edit expected,
-    Places(layout, length),
-    AtOnce {},
-  )
+  lay_out(known, layout, length, edit expected)
   prove every slot in 0..observed.size {
     any bin in 0..length {
       any part: Part { layout.slot(length, bin, part) == slot }
@@ -165,21 +162,38 @@ fn fitting_gain<T: Float + Ordered>(
     layouts.slot_is_used(layout, length, slot)
   }
 
-  peak = known[0]
-  allowed_error = tolerance * peak
+  allowed_error = tolerance * known[0]
   prove every gain: F64 {
     fits_at(observed, layout, length, gain, tolerance)
       == is_close(observed, gain, expected, allowed_error)
   }
 
   // DC gives an exact routine's gain. But it may have an error too, and then another gain can fit.
-  dc_slot = layout.slot(length, 0, :real) else never
-  gain = F64(observed[dc_slot]) / peak
-  if gain > 0.0 and gain.is_finite() and judge(observed, gain, expected, allowed_error) is :fits {
+  gain = gain_by_dc(observed, layout, length, known)
+  if is_positive_and_finite(gain) and judge(observed, gain, expected, allowed_error) is :fits {
     return gain
   }
 
-  search_gains(observed, expected, allowed_error)
+  search(other => judge(observed, other, expected, allowed_error))
+}
+
+fn lay_out(known: [F64], layout: Layout, length: Length, edit expected: [F64]) {
+  converting.convert(
+    known,
+    Places(known_layout, length),
+    edit expected,
+    Places(layout, length),
+    AtOnce {},
+  )
+}
+
+fn gain_by_dc<T: Float + Ordered>(
+  observed: [T],
+  layout: Layout,
+  length: Length,
+  known: [F64],
+) -> F64 {
+  F64(observed[layout.slot(length, 0, :real) else never]) / known[0]
 }
 
 spec fn is_close<T: Float + Ordered>(
@@ -195,34 +209,47 @@ spec fn is_close<T: Float + Ordered>(
   }
 }
 
-// Positive floats are in the same order as their bits, so this takes at most 63 steps.
-fn search_gains<T: Float + Ordered>(observed: [T], expected: [F64], allowed_error: F64) -> F64? {
-  proved require observed.size == expected.size
+// Returns any positive float that fits. Those are in the same order as their bits, so this takes at
+// most 63 steps.
+fn search(verdict_on: pure fn(F64) -> Verdict) -> F64? {
+  proved require is_guide(verdict_on)
 
   claim match result {
-    some(gain) => is_close(observed, gain, expected, allowed_error)
-    none => every gain: F64 { not is_close(observed, gain, expected, allowed_error) }
+    some(x) => is_gain(x) and verdict_on(x) is :fits
+    none => every x: F64 { not (is_gain(x) and verdict_on(x) is :fits) }
   }
 
   var low: u64 = 1, end = F64.infinity().bits()
   while low < end {
     invariant 1 <= low, end <= F64.infinity().bits()
-    invariant every gain: F64 {
-      if is_close(observed, gain, expected, allowed_error) { low <= gain.bits() < end }
+    invariant every x: F64 {
+      if is_gain(x) and verdict_on(x) is :fits { low <= x.bits() < end }
     }
 
     decreases end - low
 
     middle = low + (end - low) / 2
-    gain = F64.from_bits(middle)
-    match judge(observed, gain, expected, allowed_error) {
-      :fits => return gain
+    tried = F64.from_bits(middle)
+    match verdict_on(tried) {
+      :fits => return tried
       :too_low => low = middle + 1
       :too_high => end = middle
     }
   }
 
   none
+}
+
+// Whether a float that's too low or too high rules out all those on that side of it.
+spec fn is_guide(verdict_on: pure fn(F64) -> Verdict) -> Bool {
+  every x: F64 {
+    every other: F64 {
+      if is_gain(x) and is_gain(other) and verdict_on(other) is :fits {
+        (verdict_on(x) is not :too_low or x < other)
+          and (verdict_on(x) is not :too_high or x > other)
+      }
+    }
+  }
 }
 
 type Verdict = fits | too_low | too_high

@@ -13,7 +13,7 @@ pub data Scale { constant: F64 = 1.0, rule: Rule = :plain }
 pub data Convention { layout: Layout, scale: Scale = Scale {} }
 
 // The gain at a length is the constant over this.
-pub inline fn Rule.divisor(self, length: Length) -> F64 {
+internal inline fn Rule.divisor(self, length: Length) -> F64 {
   match self {
     :plain => 1.0
     :over_sqrt_n => F64(length).sqrt()

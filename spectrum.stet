@@ -29,6 +29,9 @@ pub type Match = identifying.Match
 // can't tell them apart.
 pub type Identity = one(Match) | several(List<Match>) | unknown
 
+// Two lengths may not tell layouts apart either, or rules if they're close.
+pub type ConventionIdentity = one(Convention) | several(List<Convention>) | unknown
+
 pub type Problem =
   | wrong_input_size(Sizes)
   | wrong_output_size(Sizes)
@@ -266,8 +269,8 @@ pub fn check_mirrored<T: Float + Ordered>(
   check_mirror(input, Places(layout, length), tolerance, AtOnce {})
 }
 
-// Returns the real signal that `identify` knows. For a complex routine, add imaginary parts of
-// zero.
+// Returns the real signal that both ways of identifying know. For a complex routine, add
+// imaginary parts of zero.
 pub fn test_signal<T: Float + Ordered>(length: Length) -> List<T> {
   claim result.size == length
   claim never panics
@@ -311,6 +314,28 @@ pub fn identify<T: Float + Ordered>(
     0 => :unknown
     1 => :one(matches[0])
     else => :several(matches)
+  }
+}
+
+// Finds the convention of a routine, from the spectra that it gave for `test_signal` at two
+// lengths. A layout and a rule fit if one constant gives gains at which both outputs fit, as in
+// `identify`.
+//
+// The constant that's given is the power of two nearest 1 that fits. If none does, it's the one
+// that the first output's DC gives, or if that doesn't fit either, another that does.
+pub fn identify_convention<T: Float + Ordered>(
+  first: [T],
+  first_length: Length,
+  second: [T],
+  second_length: Length,
+  relative_tolerance: F64 = 1e-3,
+) -> ConventionIdentity fails Problem {
+  check_relative_tolerance(relative_tolerance)
+  all = identifying.conventions(first, first_length, second, second_length, relative_tolerance)
+  match all.size {
+    0 => :unknown
+    1 => :one(all[0])
+    else => :several(all)
   }
 }
 

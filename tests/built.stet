@@ -143,6 +143,17 @@ fn check_identify(layout: Layout, length: Length) {
   )
 }
 
+fn check_identify_convention(routine: Convention, lengths: [Length; 2]) {
+  outputs = lengths.map(length => {
+    gain = plain.gain(routine.scale, length)
+    plain.store(plain.transform(spectrum.test_signal<F64>(length)), routine.layout)
+      .map(x => F32(gain * x))
+  })
+
+  identity = spectrum.identify_convention(outputs[0], lengths[0], outputs[1], lengths[1])
+  check(identity == :one(routine), "identifying {routine}")
+}
+
 fn main() {
   for from in Layout.all() {
     for to in Layout.all() {
@@ -170,5 +181,9 @@ fn main() {
   check_tiny_nyquists()
   check_identify(centered, 1 << 22)
   check_identify(tucked, (1 << 22) + 1)
+  check_identify_convention(
+    Convention { layout: centered, scale: Scale { constant: 2.0, rule: :over_n } },
+    [1 << 22, (1 << 21) + 1],
+  )
   Console.print("the built package agrees with the plain version")
 }

@@ -49,6 +49,7 @@ pub fn conventions<T: Float + Ordered>(
 
 // An output, beside what an unscaled routine with some layout would give.
 type Trial<T> { observed: [T], length: Length, expected: [F64], allowed_error: F64 }
+  claim @observed.size == @expected.size
 
 fn fitting_constant<T: Float + Ordered>(a: Trial<T>, b: Trial<T>, rule: Rule, by_dc: F64) -> F64? {
   if nearest_power(constant => judge_both(a, b, rule, constant)) is some(exponent) {
@@ -67,7 +68,7 @@ fn judge_both<T: Float + Ordered>(a: Trial<T>, b: Trial<T>, rule: Rule, constant
 
 fn judge_scale<T: Float + Ordered>(trial: Trial<T>, scale: Scale) -> Verdict {
   gain = scale.gain(trial.length)
-  if gain == 0.0 { return :too_low }  // It has underflowed.
+  if not is_positive_and_finite(gain) { return :too_low }  // It has underflowed.
   judge(trial.observed, gain, trial.expected, trial.allowed_error)
 }
 

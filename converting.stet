@@ -59,6 +59,15 @@ pub inline fn converted_bin<T: Float + Ordered>(
   frequency: Frequency,
   is_negative: Bool,
 ) -> (T, T) {
+  proved require input.size == from.size(), 1 <= frequency <= from.highest()
+
+  spec bin = if is_negative { from.length - frequency } else { frequency }
+  claim identical(result.0, model.converted_number(input, from.layout, to, from.length, bin, :real))
+  claim identical(
+    result.1,
+    model.converted_number(input, from.layout, to, from.length, bin, :imaginary),
+  )
+
   reads_mirror = is_negative != (from.layout.sign != to.sign)
   (real, imaginary) = from.bin(frequency, reads_mirror).get(input)
   is_left_out = reads_mirror and from.layout.is_half() and 2 * frequency < from.length

@@ -5,6 +5,7 @@ part proofs/guarantees
 
 import ./layouts { Layout, Length, Part, slot_is_used }
 import ./model { can_halve, conjugate, is_conversion, is_fold, is_resizing, mirror, number }
+import ./scales { Convention }
 import ./spectrum
 
 pub fn convert_and_back<T: Float + Ordered>(
@@ -69,6 +70,45 @@ pub fn pad_and_trim<T: Float + Ordered>(
   trimmed = spectrum.resize(padded, layout, new_length, length, tolerance)
   proof trimming_restores(input, layout, length, padded, new_length, trimmed, tolerance)
   trimmed
+}
+
+// Takes the separate steps that a hand-over replaces, and returns both results. A refusal is none.
+pub fn hand_over_both_ways<T: Float + Ordered>(
+  input: [T],
+  from: Convention,
+  length: Length,
+  to: Convention,
+  new_length: Length,
+  tolerance: T,
+) -> (List<T>?, List<T>?) {
+  // A hand-over gives the same bits as the steps, and is refused just when one of them is.
+  claim identical(result.0, result.1)
+
+  handed = spectrum.hand_over(input, from, length, to, new_length, tolerance) catch _ { none }
+  converted = spectrum.convert(input, from.layout, to.layout, length, tolerance) catch _ {
+    return (handed, none)
+  }
+
+  proof steps_agree(input, from.layout, length, converted, to.layout, new_length, tolerance)
+  resized = spectrum.resize(converted, to.layout, length, new_length, tolerance) catch _ {
+    return (handed, none)
+  }
+
+  factor = spectrum.hand_over_factor<T>(from.scale, length, to.scale, new_length) catch _ {
+    return (handed, none)
+  }
+
+  multiplied = resized.map(x => x * factor)
+  prove handed is some(values)
+      and every slot in 0..values.size { identical(values[slot], multiplied[slot]) } by {
+    if handed is some(got) {
+      same_floats(
+        input, from.layout, length, converted, to.layout, resized, new_length, factor, got,
+      )
+    }
+  }
+
+  (handed, multiplied)
 }
 
 // Whether a float has the same bits as before, or is one of the exceptions at Nyquist.

@@ -2,6 +2,8 @@
 
 import ./converting
 import ./kernels { Change }
+import ./layouts { Part }
+import ./model { handed_number }
 import ./pacing { Pace }
 import ./places { Frequency, Places }
 import ./resizing
@@ -18,16 +20,26 @@ pub inline fn hand_over<T: Float + Ordered>(
   is_zeroed: Bool,
   pace: any Pace,
 ) {
+  proved require input.size == from.size(), output.size == to.size(), factor > 0, factor.is_finite()
+  proved require not is_zeroed or every slot in 0..output.size { identical(output[slot], T(0)) }
+
+  claim model.is_hand_over(input, from.layout, from.length, output, to.layout, to.length, factor)
+
   if to.length == from.length {
     converting.convert(input, from, edit output, to, pace)
   } else {
     convert_and_resize(input, from, edit output, to, is_zeroed, pace)
   }
 
-  if factor == 1 { return }
+  if factor == 1 {
+    prove identical(factor, 1)
+    prove every x: T { identical(x * factor, x) } by { one_changes_nothing(x) }
+    return
+  }
 
   // Padding stays zero, and a new list's is slow to touch for the first time.
   if from.highest() < to.highest() {
+    prove identical(T(0) * factor, T(0))
     multiply_up_to(edit output, to, from.highest(), factor, pace)
   } else {
     pace.multiply(edit output, 0, factor)
@@ -42,6 +54,20 @@ inline fn multiply_up_to<T: Float + Ordered>(
   factor: T,
   pace: any Pace,
 ) {
+  proved require values.size == places.size(), highest < places.highest()
+
+  claim every bin in 0..places.length {
+    every part: Part {
+      if places.layout.slot(places.length, bin, part) is some(slot) {
+        before = (old values)[slot]
+        identical(
+          values[slot],
+          if min(bin, places.length - bin) <= highest { before * factor } else { before },
+        )
+      }
+    }
+  }
+
   (real, imaginary) = places.dc().get(values)
   places.dc().set(edit values, real * factor, imaginary * factor)
   runs.multiply(edit values, places.run(false).end(highest, is_last: false), factor, pace)
@@ -58,50 +84,112 @@ inline fn convert_and_resize<T: Float + Ordered>(
   is_zeroed: Bool,
   pace: any Pace,
 ) {
+  proved require input.size == from.size(), output.size == to.size(), to.length != from.length
+  proved require not is_zeroed or every slot in 0..output.size { identical(output[slot], T(0)) }
+
+  claim every bin in 0..to.length {
+    every part: Part {
+      if to.layout.slot(to.length, bin, part) is some(slot) {
+        identical(
+          output[slot],
+          handed_number(input, from.layout, from.length, to.layout, to.length, bin, part),
+        )
+      }
+    }
+  }
+
   (real, imaginary) = from.dc().get(input)
   to.dc().set(edit output, real, imaginary)
   if to.length == 1 { return }
 
-  fill_side(input, from, edit output, to, false, is_zeroed, pace)
-  if not to.layout.is_half() {
-    fill_side(input, from, edit output, to, true, is_zeroed, pace)
+  convert_shared(input, from, edit output, to, false, pace)
+  if not to.layout.is_half() { convert_shared(input, from, edit output, to, true, pace) }
+  if to.length > from.length and not is_zeroed {
+    clear_from(edit output, to, max(from.highest(), 1), false)
+    if not to.layout.is_half() { clear_from(edit output, to, max(from.highest(), 1), true) }
   }
 
   if from.length > 1 { resizing.resize_highest(input, from, edit output, to) }
 }
 
-// Converts the positive or the negative inner bins that both lengths have, and zeroes those above.
-inline fn fill_side<T: Float + Ordered>(
+// Converts the positive or the negative inner bins that both lengths have.
+inline fn convert_shared<T: Float + Ordered>(
   input: [T],
   from: Places,
   edit output: [T],
   to: Places,
   is_negative: Bool,
-  is_zeroed: Bool,
   pace: any Pace,
 ) {
+  proved require input.size == from.size(), output.size == to.size()
+  proved require not (is_negative and to.layout.is_half())
+
+  claim every bin in 0..to.length {
+    every part: Part {
+      if to.layout.slot(to.length, bin, part) is some(slot) {
+        frequency = if is_negative { to.length - bin } else { bin }
+        identical(
+          output[slot],
+          if 0 < frequency < min(from.highest(), to.highest()) {
+            old_bin = if is_negative { from.length - frequency } else { frequency }
+            model.converted_number(input, from.layout, to.layout, from.length, old_bin, part)
+          } else {
+            (old output)[slot]
+          },
+        )
+      }
+    }
+  }
+
   // Changing the sign swaps each frequency with its negative.
   reads_mirror = is_negative != (from.layout.sign != to.layout.sign)
   reads_negative = reads_mirror and not from.layout.is_half()
-  (source, target) = (from.run(reads_negative), to.run(is_negative))
+  count = min(from.highest(), to.highest()) - 1
+  if count < 1 { return }
 
   // A run of negative frequencies has its lowest at the end.
-  kept = min(source.count, target.count)
-  if kept > 0 {
-    runs.transfer(
-      input,
-      source.end(kept, is_last: reads_negative),
-      edit output,
-      target.end(kept, is_last: is_negative),
-      Change {
-        reverse: reads_negative != is_negative,
-        negate: reads_mirror and from.layout.is_half(),
-      },
-      pace,
-    )
+  runs.transfer(
+    input,
+    from.run(reads_negative).end(count, is_last: reads_negative),
+    edit output,
+    to.run(is_negative).end(count, is_last: is_negative),
+    Change {
+      reverse: reads_negative != is_negative,
+      negate: reads_mirror and from.layout.is_half(),
+    },
+    pace,
+  )
+}
+
+// Zeroes the frequencies from `lowest` up, or their negatives.
+inline fn clear_from<T: Float + Ordered>(
+  edit output: [T],
+  to: Places,
+  lowest: Frequency,
+  is_negative: Bool,
+) {
+  proved require output.size == to.size(),
+    1 <= lowest <= to.highest(),
+    not (is_negative and to.layout.is_half())
+
+  claim every bin in 0..to.length {
+    every part: Part {
+      if to.layout.slot(to.length, bin, part) is some(slot) {
+        frequency = if is_negative { to.length - bin } else { bin }
+        identical(
+          output[slot],
+          if lowest <= frequency <= to.highest() { T(0) } else { (old output)[slot] },
+        )
+      }
+    }
   }
 
-  if to.length < from.length or is_zeroed { return }
-  runs.clear(edit output, target.end(target.count - kept, is_last: not is_negative))
+  runs.clear(edit output, to.run(is_negative).end(to.highest() - lowest, is_last: not is_negative))
   to.end(is_negative).set(edit output, T(0), T(0))
+}
+
+proof fn one_changes_nothing<T: Float + Ordered>(x: T) {
+  claim identical(x * 1, x)
+
+  prove x.is_nan() or x * 1 == x
 }

@@ -178,6 +178,10 @@ fn fitting_gain<T: Float + Ordered>(
 }
 
 fn lay_out(known: [F64], layout: Layout, length: Length, edit expected: [F64]) {
+  proved require known.size == known_layout.size(length), expected.size == layout.size(length)
+
+  claim model.is_conversion(known, known_layout, expected, layout, length)
+
   converting.convert(
     known,
     Places(known_layout, length),

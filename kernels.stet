@@ -238,15 +238,29 @@ pub simd fn clear<T: Float + Ordered>(edit values: [T], slot: Int) {
 }
 
 pub simd fn multiply<T: Float + Ordered>(edit values: [T], slot: Int, factor: T) {
+  claim every i in 0..values.size { identical(values[i], (old values)[i] * factor) }
+
   size = values.size
   if size < lanes {
-    for i in 0..size { values[i] *= factor }
+    for done in 0..size {
+      invariant every i in 0..size {
+        identical(values[i], if i < done { (old values)[i] * factor } else { (old values)[i] })
+      }
+
+      values[done] *= factor
+    }
+
     return
   }
 
   // The first and the last row overlap the others, so they're read before anything is written.
   (first, last) = (load(values, 0), load(values, size - lanes))
-  for at in lanes - (slot & (lanes - 1))..size - lanes by lanes {
+  start = lanes - (slot & (lanes - 1))
+  for at in start..size - lanes by lanes {
+    invariant every i in start..size {
+      identical(values[i], if i < at { (old values)[i] * factor } else { (old values)[i] })
+    }
+
     store(times(load(values, at), factor), edit values, at)
   }
 
@@ -470,6 +484,8 @@ inline fn pairs_changed<T: Float + Ordered>(row: Row<T>, change: Change) -> Row<
 }
 
 inline fn times<T: Float + Ordered>(row: Row<T>, factor: T) -> Row<T> {
+  claim every k in 0..lanes { identical(result[k], row[k] * factor) }
+
   var out = row
   for k in 0..lanes { out[k] = row[k] * factor }
   out

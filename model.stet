@@ -3,6 +3,7 @@
 // judges.
 
 import ./layouts { Layout, Length, Part }
+import ./scales { Scale }
 
 // The bin of the opposite frequency.
 pub spec fn mirror(length: Int, bin: Int) -> Int {
@@ -249,4 +250,60 @@ pub spec fn handed_number<T: Float + Ordered>(
   }
 
   if is_negative and not can_halve(above) { above - above / 2 } else { above / 2 }
+}
+
+pub spec fn is_hand_over<T: Float + Ordered>(
+  input: [T],
+  from: Layout,
+  length: Length,
+  output: [T],
+  to: Layout,
+  new_length: Length,
+  factor: T,
+) -> Bool {
+  input.size == from.size(length)
+    and output.size == to.size(new_length)
+    and every bin in 0..new_length {
+      every part: Part {
+        if to.slot(new_length, bin, part) is some(slot) {
+          identical(
+            output[slot],
+            handed_number(input, from, length, to, new_length, bin, part) * factor,
+          )
+        }
+      }
+    }
+}
+
+// Whether the spectrum can be converted, and then resized in its new layout.
+pub spec fn can_hand_over<T: Float + Ordered>(
+  input: [T],
+  from: Layout,
+  length: Length,
+  to: Layout,
+  new_length: Length,
+  tolerance: T,
+) -> Bool {
+  require input.size == from.size(length)
+
+  if not can_convert(input, from, to, length, tolerance) { return false }
+  if not to.is_half() or length % 2 == 1 or new_length <= length { return true }
+
+  nyquist = number(input, from, length, length / 2, :real)
+  is_mirrored_at(input, from, length, length / 2, tolerance)
+    and (nyquist.is_nan() or is_within(nyquist / 2 + nyquist / 2, nyquist, tolerance))
+}
+
+pub spec fn gain(scale: Scale, length: Length) -> F64 {
+  match scale.rule {
+    :plain => scale.constant
+    :over_sqrt_n => scale.constant / F64(length).sqrt()
+    :over_n => scale.constant / F64(length)
+  }
+}
+
+// This is only a hand-over's factor if no step of it overflows or underflows.
+pub spec fn factor(from: Scale, length: Length, to: Scale, new_length: Length) -> F64 {
+  if from == to and (length == new_length or to.rule is :over_n) { return 1.0 }
+  (gain(to, new_length) / gain(from, length)) * (F64(new_length) / F64(length))
 }

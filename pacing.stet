@@ -51,6 +51,7 @@ pub trait Pace {
     }
 
   multiply<T: Float + Ordered>(self, edit values: [T], slot: Int, factor: T)
+    claim every i in 0..values.size { identical(values[i], (old values)[i] * factor) }
 
   lines_are_mirrored<T: Float + Ordered>(
     self,

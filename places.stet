@@ -45,6 +45,14 @@ pub spec fn Run.is_all_that_changed<T: Float + Ordered>(self, before: [T], after
 
 // The run's first `count` bins, or its last.
 pub inline fn Run.end(self, count: Frequency, is_last: Bool) -> Run {
+  proved require count <= @count, @fits(1 << 48)
+
+  spec first = if is_last { @count - count } else { 0 }
+  claim result.parts == @parts, result.count == count
+  claim every index in 0..count {
+    every part: Part { result.slot(index, part) == @slot(first + index, part) }
+  }
+
   (before, after) = if is_last { (@count - count, 0) } else { (0, @count - count) }
   (real, imaginary) = match @parts {
     :interleaved => (2 * before, 2 * before)

@@ -148,6 +148,12 @@ inline fn resize_line<T: Float + Ordered>(
 }
 
 pub inline fn clear<T: Float + Ordered>(edit output: [T], run: Run) {
+  proved require run.fits(output.size)
+
+  claim every slot in 0..output.size {
+    identical(output[slot], if run.has(slot) { T(0) } else { (old output)[slot] })
+  }
+
   if run.parts is :interleaved {
     kernels.clear(edit pairs_of(edit output, run), run.real_start)
   } else {
@@ -157,6 +163,13 @@ pub inline fn clear<T: Float + Ordered>(edit output: [T], run: Run) {
 }
 
 pub inline fn multiply<T: Float + Ordered>(edit output: [T], run: Run, factor: T, pace: any Pace) {
+  proved require run.fits(output.size)
+
+  claim every slot in 0..output.size {
+    before = (old output)[slot]
+    identical(output[slot], if run.has(slot) { before * factor } else { before })
+  }
+
   if run.parts is :interleaved {
     pace.multiply(edit pairs_of(edit output, run), run.real_start, factor)
   } else {

@@ -35,6 +35,8 @@ pub inline fn factor<T: Float + Ordered>(
   to: Scale,
   new_length: Length,
 ) -> T? {
+  claim if result is some(factor) { factor.is_finite() and factor >= T.smallest_normal() }
+
   // With constants in this range, no step of the formula can overflow or underflow.
   is_ordinary = 1e-100 <= from.constant <= 1e100 and 1e-100 <= to.constant <= 1e100
   if not is_ordinary

@@ -205,6 +205,18 @@ pub fn hand_over<T: Float + Ordered>(
   new_length: Length,
   tolerance: T = 0,
 ) -> List<T> fails Problem {
+  spec is_well_formed = input.size == from.layout.size(length) and tolerance >= 0
+  spec can_move = is_well_formed
+    and model.can_hand_over(input, from.layout, length, to.layout, new_length, tolerance)
+  spec scaling = scales.factor<T>(from.scale, length, to.scale, new_length)
+  claim succeeds == (can_move and scaling is not none)
+  claim (fails :bad_scale) == (can_move and scaling is none)
+  claim if succeeds and scaling is some(expected) {
+    model.is_hand_over(input, from.layout, length, result, to.layout, new_length, expected)
+  }
+
+  claim never panics
+
   check_input(input, from.layout, length, tolerance)
   (source, target) = (Places(from.layout, length), Places(to.layout, new_length))
   check_fold(input, source, to.layout, tolerance, Threaded {})
@@ -226,6 +238,22 @@ pub fn hand_over_into<T: Float + Ordered>(
   new_length: Length,
   tolerance: T = 0,
 ) fails Problem {
+  spec is_well_formed = input.size == from.layout.size(length)
+    and output.size == to.layout.size(new_length)
+    and tolerance >= 0
+  spec can_move = is_well_formed
+    and model.can_hand_over(input, from.layout, length, to.layout, new_length, tolerance)
+  spec scaling = scales.factor<T>(from.scale, length, to.scale, new_length)
+  claim succeeds == (can_move and scaling is not none)
+  claim (fails :bad_scale) == (can_move and scaling is none)
+  claim if succeeds and scaling is some(expected) {
+    model.is_hand_over(input, from.layout, length, output, to.layout, new_length, expected)
+  }
+
+  claim if fails { identical(output, old output) }
+  claim never allocates
+  claim never panics
+
   check_input(input, from.layout, length, tolerance)
   (source, target) = (Places(from.layout, length), Places(to.layout, new_length))
   check_fold(input, source, to.layout, tolerance, AtOnce {})
@@ -244,6 +272,29 @@ pub inline fn hand_over_factor<T: Float + Ordered>(
   to: Scale,
   new_length: Length,
 ) -> T fails Problem {
+  spec has_good_constants = from.constant > 0.0
+    and from.constant.is_finite()
+    and to.constant > 0.0
+    and to.constant.is_finite()
+  claim if succeeds {
+    has_good_constants and result.is_finite() and result >= T.smallest_normal()
+  }
+
+  claim if has_good_constants and from == to and (length == new_length or to.rule is :over_n) {
+    succeeds and result == 1
+  }
+
+  spec rounded = T(model.factor(from, length, to, new_length))
+  claim if 1e-100 <= from.constant <= 1e100 and 1e-100 <= to.constant <= 1e100 {
+    if rounded.is_finite() and rounded >= T.smallest_normal() {
+      succeeds and result == rounded
+    } else {
+      fails
+    }
+  }
+
+  claim never panics
+
   scales.factor<T>(from, length, to, new_length) else fail :bad_scale
 }
 

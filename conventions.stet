@@ -2,14 +2,76 @@
 
 part of identifying
 
-// Returns a convention for each layout and rule that fit both outputs.
-pub fn conventions<T: Float + Ordered>(
-  first: [T],
-  first_length: Length,
-  second: [T],
-  second_length: Length,
+// What a routine made of the test signal at two lengths.
+pub data Outputs<T> { first: [T], first_length: Length, second: [T], second_length: Length }
+
+pub spec fn fits_both<T: Float + Ordered>(
+  outputs: Outputs<T>,
+  layout: Layout,
+  rule: Rule,
+  constant: F64,
   tolerance: F64,
-) -> List<Convention> {
+) -> Bool {
+  opaque
+
+  first_gain = model.gain(Scale { constant, rule }, outputs.first_length)
+  second_gain = model.gain(Scale { constant, rule }, outputs.second_length)
+  is_gain(constant)
+    and fits_at(outputs.first, layout, outputs.first_length, first_gain, tolerance)
+    and fits_at(outputs.second, layout, outputs.second_length, second_gain, tolerance)
+}
+
+// Whether a convention fits, with the constant that's preferred for its layout and rule.
+pub spec fn is_best<T: Float + Ordered>(
+  found: Convention,
+  outputs: Outputs<T>,
+  tolerance: F64,
+) -> Bool {
+  opaque
+
+  (layout, rule, constant) = (found.layout, found.scale.rule, found.scale.constant)
+  if outputs.first.size != layout.size(outputs.first_length) { return false }
+
+  by_dc = dc_gain(outputs.first, layout, outputs.first_length) * rule.divisor(outputs.first_length)
+  fits_both(outputs, layout, rule, constant, tolerance)
+    and if any exponent: Exponent {
+      fits_both(outputs, layout, rule, power_of_two(exponent), tolerance)
+    } {
+      any exponent: Exponent {
+        identical(constant, power_of_two(exponent)) and every other: Exponent {
+          if fits_both(outputs, layout, rule, power_of_two(other), tolerance) {
+            exponent.abs() <= other.abs()
+          }
+        }
+      }
+    } else {
+      constant == by_dc or not fits_both(outputs, layout, rule, by_dc, tolerance)
+    }
+}
+
+// Whether the list has this layout and rule, if any constant makes them fit.
+pub spec fn is_covered<T: Float + Ordered>(
+  all: [Convention],
+  outputs: Outputs<T>,
+  layout: Layout,
+  rule: Rule,
+  tolerance: F64,
+) -> Bool {
+  every constant: F64 {
+    if fits_both(outputs, layout, rule, constant, tolerance) {
+      any found in all { found.layout == layout and found.scale.rule == rule }
+    }
+  }
+}
+
+// Returns a convention for each layout and rule that fit both outputs.
+pub fn conventions<T: Float + Ordered>(outputs: Outputs<T>, tolerance: F64) -> List<Convention> {
+  claim every found in result { is_best(found, outputs, tolerance) }
+  claim every layout: Layout {
+    every rule: Rule { is_covered(result, outputs, layout, rule, tolerance) }
+  }
+
+  Outputs { first, first_length, second, second_length } = outputs
   candidates = Layout.all().filter(layout => {
     layout.size(first_length) == first.size and layout.size(second_length) == second.size
   })
@@ -19,75 +81,122 @@ pub fn conventions<T: Float + Ordered>(
   (first_known, second_known) = (known_spectrum(first_length), known_spectrum(second_length))
   var first_expected = List.filled(first.size, 0.0), second_expected = List.filled(second.size, 0.0)
   var all = List<Convention>()
-  for layout in candidates {
+  for done, layout in candidates {
+    invariant every found in all { is_best(found, outputs, tolerance) }
+    invariant every tried in candidates[..done] {
+      every rule: Rule { is_covered(all, outputs, tried, rule, tolerance) }
+    }
+
     lay_out(first_known, layout, first_length, edit first_expected)
     lay_out(second_known, layout, second_length, edit second_expected)
-    a = Trial {
-      observed: first,
-      length: first_length,
-      expected: first_expected,
-      allowed_error: tolerance * first_known[0],
-    }
+    proof closeness_is_fitting(first, layout, first_length, tolerance, first_expected)
+    proof closeness_is_fitting(second, layout, second_length, tolerance, second_expected)
+    trials = [
+      Trial {
+        observed: first,
+        length: first_length,
+        expected: first_expected,
+        allowed_error: tolerance * first_known[0],
+      },
+      Trial {
+        observed: second,
+        length: second_length,
+        expected: second_expected,
+        allowed_error: tolerance * second_known[0],
+      },
+    ]
 
-    b = Trial {
-      observed: second,
-      length: second_length,
-      expected: second_expected,
-      allowed_error: tolerance * second_known[0],
-    }
-
-    by_dc = gain_by_dc(first, layout, first_length, first_known)
-    for rule in Rule.all {
-      if fitting_constant(a, b, rule, by_dc * rule.divisor(first_length)) is some(constant) {
-        all.push(Convention { layout, scale: Scale { constant, rule } })
-      }
-    }
+    gain = gain_by_dc(first, layout, first_length, first_known)
+    all.extend(conventions_with(layout, trials, gain, outputs, tolerance))
   }
 
   all
 }
 
-// An output, beside what an unscaled routine with some layout would give.
-type Trial<T> { observed: [T], length: Length, expected: [F64], allowed_error: F64 }
-  claim @observed.size == @expected.size
-
-fn fitting_constant<T: Float + Ordered>(a: Trial<T>, b: Trial<T>, rule: Rule, by_dc: F64) -> F64? {
-  if nearest_power(constant => judge_both(a, b, rule, constant)) is some(exponent) {
-    return power_of_two(exponent)
+// Returns a convention for each rule that fits with this layout.
+fn conventions_with<T: Float + Ordered>(
+  layout: Layout,
+  trials: [Trial<T>],
+  gain: F64,
+  outputs: Outputs<T>,
+  tolerance: F64,
+) -> List<Convention> {
+  proved require outputs.first.size == layout.size(outputs.first_length),
+    identical(gain, dc_gain(outputs.first, layout, outputs.first_length))
+  proved require every rule: Rule {
+    every constant: F64 {
+      all_fit(trials, rule, constant) == fits_both(outputs, layout, rule, constant, tolerance)
+    }
   }
 
-  if is_positive_and_finite(by_dc) and judge_both(a, b, rule, by_dc) is :fits { return by_dc }
-  search(constant => judge_both(a, b, rule, constant))
-}
+  claim every found in result { is_best(found, outputs, tolerance) }
+  claim every rule: Rule { is_covered(result, outputs, layout, rule, tolerance) }
 
-// A gain never falls as its constant rises, so what either output rules out is ruled out for both.
-fn judge_both<T: Float + Ordered>(a: Trial<T>, b: Trial<T>, rule: Rule, constant: F64) -> Verdict {
-  verdict = judge_scale(a, Scale { constant, rule })
-  if verdict is :fits { judge_scale(b, Scale { constant, rule }) } else { verdict }
-}
+  var all = List<Convention>()
+  for done, rule in Rule.all {
+    invariant every found in all { is_best(found, outputs, tolerance) }
+    invariant every tried in Rule.all[..done] { is_covered(all, outputs, layout, tried, tolerance) }
 
-fn judge_scale<T: Float + Ordered>(trial: Trial<T>, scale: Scale) -> Verdict {
-  gain = scale.gain(trial.length)
-  if not is_positive_and_finite(gain) { return :too_low }  // It has underflowed.
-  judge(trial.observed, gain, trial.expected, trial.allowed_error)
+    constant = nearest_power(trials, rule).map(exponent => power_of_two(exponent))
+      else dc_or_any_constant(trials, rule, gain * rule.divisor(outputs.first_length))
+      else continue
+    all.push(Convention { layout, scale: Scale { constant, rule } })
+  }
+
+  all
 }
 
 // These give all the powers of two that an F64 can hold.
 pub type Exponent = Int where -1074 <= it <= 1023
 
 pub fn power_of_two(exponent: Exponent) -> F64 {
+  claim is_gain(result)
+
   F64.from_bits(
     if exponent < -1022 { u64(1) << (exponent + 1074) } else { u64(exponent + 1023) << 52 }
   )
 }
 
+proof fn powers_are_in_order(a: Exponent, b: Exponent) {
+  claim if a <= b { power_of_two(a) <= power_of_two(b) }
+}
+
 // Returns the exponent that's nearest to zero, of the powers of two that fit.
-fn nearest_power(verdict_on: pure fn(F64) -> Verdict) -> Exponent? {
+fn nearest_power<T: Float + Ordered>(trials: [Trial<T>], rule: Rule) -> Exponent? {
+  claim if result is some(exponent) { all_fit(trials, rule, power_of_two(exponent)) }
+  claim every other: Exponent {
+    if all_fit(trials, rule, power_of_two(other)) {
+      result is some(exponent) and exponent.abs() <= other.abs()
+    }
+  }
+
   var low = -1074, end = 1024, nearest: Exponent? = none
   while low < end {
+    invariant -1074 <= low, end <= 1024
+    invariant if nearest is some(exponent) {
+      all_fit(trials, rule, power_of_two(exponent))
+        and (0 < low and end <= exponent or exponent < low and end <= 0)
+    }
+
+    invariant every other: Exponent {
+      if all_fit(trials, rule, power_of_two(other)) {
+        low <= other < end or nearest is some(exponent) and exponent.abs() <= other.abs()
+      }
+    }
+
+    decreases end - low
+
     // Zero goes first, which leaves just one side of it to search.
-    middle = if low <= 0 < end { 0 } else { low + (end - low) / 2 }
-    match verdict_on(power_of_two(middle)) {
+    middle: Exponent = if low <= 0 < end { 0 } else { low + (end - low) / 2 }
+    prove every other: Exponent {
+      (other > middle or power_of_two(other) <= power_of_two(middle))
+        and (other < middle or power_of_two(other) >= power_of_two(middle))
+    } by {
+      powers_are_in_order(other, middle)
+      powers_are_in_order(middle, other)
+    }
+
+    match judge_all(trials, rule, power_of_two(middle)) {
       :too_low => low = middle + 1
       :too_high => end = middle
       :fits if middle == 0 => return 0

@@ -154,6 +154,44 @@ fn fitting_gain<T: Float + Ordered>(
   }
 
   lay_out(known, layout, length, edit expected)
+  allowed_error = tolerance * known[0]
+  proof closeness_is_fitting(observed, layout, length, tolerance, expected)
+
+  // DC gives an exact routine's gain. But it may have an error too, and then another gain can fit.
+  trials = [Trial { observed, length, expected, allowed_error }]
+  prove every gain: F64 {
+    all_fit(trials, :plain, gain) == fits_at(observed, layout, length, gain, tolerance)
+  }
+
+  dc_or_any_constant(trials, :plain, gain_by_dc(observed, layout, length, known))
+}
+
+fn dc_or_any_constant<T: Float + Ordered>(trials: [Trial<T>], rule: Rule, by_dc: F64) -> F64? {
+  claim match result {
+    some(constant) =>
+      all_fit(trials, rule, constant) and (constant == by_dc or not all_fit(trials, rule, by_dc))
+    none => every constant: F64 { not all_fit(trials, rule, constant) }
+  }
+
+  if is_positive_and_finite(by_dc) and judge_all(trials, rule, by_dc) is :fits { return by_dc }
+  search_constants(trials, rule)
+}
+
+proof fn closeness_is_fitting<T: Float + Ordered>(
+  observed: [T],
+  layout: Layout,
+  length: Length,
+  tolerance: F64,
+  expected: [F64],
+) {
+  require observed.size == layout.size(length)
+  require model.is_conversion(known_spectrum(length), known_layout, expected, layout, length)
+
+  claim every gain: F64 {
+    fits_at(observed, layout, length, gain, tolerance)
+      == is_close(observed, gain, expected, tolerance * known_spectrum(length)[0])
+  }
+
   prove every slot in 0..observed.size {
     any bin in 0..length {
       any part: Part { layout.slot(length, bin, part) == slot }
@@ -161,20 +199,6 @@ fn fitting_gain<T: Float + Ordered>(
   } by {
     layouts.slot_is_used(layout, length, slot)
   }
-
-  allowed_error = tolerance * known[0]
-  prove every gain: F64 {
-    fits_at(observed, layout, length, gain, tolerance)
-      == is_close(observed, gain, expected, allowed_error)
-  }
-
-  // DC gives an exact routine's gain. But it may have an error too, and then another gain can fit.
-  gain = gain_by_dc(observed, layout, length, known)
-  if is_positive_and_finite(gain) and judge(observed, gain, expected, allowed_error) is :fits {
-    return gain
-  }
-
-  search(other => judge(observed, other, expected, allowed_error))
 }
 
 fn lay_out(known: [F64], layout: Layout, length: Length, edit expected: [F64]) {
@@ -197,6 +221,10 @@ fn gain_by_dc<T: Float + Ordered>(
   length: Length,
   known: [F64],
 ) -> F64 {
+  proved require observed.size == layout.size(length), identical(known, known_spectrum(length))
+
+  claim identical(result, dc_gain(observed, layout, length))
+
   F64(observed[layout.slot(length, 0, :real) else never]) / known[0]
 }
 
@@ -213,29 +241,39 @@ spec fn is_close<T: Float + Ordered>(
   }
 }
 
-// Returns any positive float that fits. Those are in the same order as their bits, so this takes at
-// most 63 steps.
-fn search(verdict_on: pure fn(F64) -> Verdict) -> F64? {
-  proved require is_guide(verdict_on)
+// An output, beside what an unscaled routine with some layout would give.
+type Trial<T> { observed: [T], length: Length, expected: [F64], allowed_error: F64 }
+  claim @observed.size == @expected.size
 
+spec fn all_fit<T: Float + Ordered>(trials: [Trial<T>], rule: Rule, constant: F64) -> Bool {
+  opaque
+
+  is_gain(constant) and every trial in trials {
+    gain = model.gain(Scale { constant, rule }, trial.length)
+    is_close(trial.observed, gain, trial.expected, trial.allowed_error)
+  }
+}
+
+// Positive floats are in the same order as their bits, so this takes at most 63 steps.
+fn search_constants<T: Float + Ordered>(trials: [Trial<T>], rule: Rule) -> F64? {
   claim match result {
-    some(x) => is_gain(x) and verdict_on(x) is :fits
-    none => every x: F64 { not (is_gain(x) and verdict_on(x) is :fits) }
+    some(constant) => all_fit(trials, rule, constant)
+    none => every constant: F64 { not all_fit(trials, rule, constant) }
   }
 
   var low: u64 = 1, end = F64.infinity().bits()
   while low < end {
     invariant 1 <= low, end <= F64.infinity().bits()
-    invariant every x: F64 {
-      if is_gain(x) and verdict_on(x) is :fits { low <= x.bits() < end }
+    invariant every constant: F64 {
+      if all_fit(trials, rule, constant) { low <= constant.bits() < end }
     }
 
     decreases end - low
 
     middle = low + (end - low) / 2
-    tried = F64.from_bits(middle)
-    match verdict_on(tried) {
-      :fits => return tried
+    constant = F64.from_bits(middle)
+    match judge_all(trials, rule, constant) {
+      :fits => return constant
       :too_low => low = middle + 1
       :too_high => end = middle
     }
@@ -244,16 +282,48 @@ fn search(verdict_on: pure fn(F64) -> Verdict) -> F64? {
   none
 }
 
-// Whether a float that's too low or too high rules out all those on that side of it.
-spec fn is_guide(verdict_on: pure fn(F64) -> Verdict) -> Bool {
-  every x: F64 {
-    every other: F64 {
-      if is_gain(x) and is_gain(other) and verdict_on(other) is :fits {
-        (verdict_on(x) is not :too_low or x < other)
-          and (verdict_on(x) is not :too_high or x > other)
-      }
+// A gain never falls as its constant rises, so what one output rules out is ruled out for all.
+fn judge_all<T: Float + Ordered>(trials: [Trial<T>], rule: Rule, constant: F64) -> Verdict {
+  proved require is_gain(constant)
+
+  claim (result is :fits) == all_fit(trials, rule, constant)
+  claim every other: F64 {
+    if result is :too_low and other <= constant or result is :too_high and other >= constant {
+      not all_fit(trials, rule, other)
     }
   }
+
+  for trial in trials {
+    prove every other: F64 { gains_are_in_order(constant, other, rule, trial.length) } by {
+      gain_follows_constant(constant, other, rule, trial.length)
+    }
+
+    gain = Scale { constant, rule }.gain(trial.length)
+    if gain == 0.0 { return :too_low }  // It has underflowed.
+    verdict = judge(trial.observed, gain, trial.expected, trial.allowed_error)
+    if verdict is not :fits { return verdict }
+  }
+
+  :fits
+}
+
+spec fn gains_are_in_order(constant: F64, other: F64, rule: Rule, length: Length) -> Bool {
+  gain = model.gain(Scale { constant, rule }, length)
+  other_gain = model.gain(Scale { constant: other, rule }, length)
+  if is_gain(constant) and is_gain(other) {
+    gain >= 0.0
+      and gain.is_finite()
+      and (other > constant or other_gain <= gain)
+      and (other < constant or other_gain >= gain)
+  } else {
+    true
+  }
+}
+
+proof fn gain_follows_constant(constant: F64, other: F64, rule: Rule, length: Length) {
+  claim gains_are_in_order(constant, other, rule, length)
+
+  prove 1.0 <= F64(length).sqrt() and F64(length).sqrt().is_finite()
 }
 
 type Verdict = fits | too_low | too_high

@@ -24,6 +24,7 @@ pub fn call_in_f32(
   spectrum.check_mirrored(input, from, length, tolerance)
   _ = spectrum.test_signal<F32>(length)
   _ = spectrum.identify(input, length, relative_tolerance)
+  _ = spectrum.identify_convention(input, length, output, new_length, relative_tolerance)
   _ = guarantees.convert_and_back(input, from, to, length, tolerance)
   _ = guarantees.pad_and_trim(input, from, length, new_length, tolerance)
   _ = guarantees.hand_over_both_ways(input, given, length, wanted, new_length, tolerance)
@@ -50,6 +51,7 @@ pub fn call_in_f64(
   spectrum.check_mirrored(input, from, length, tolerance)
   _ = spectrum.test_signal<F64>(length)
   _ = spectrum.identify(input, length, relative_tolerance)
+  _ = spectrum.identify_convention(input, length, output, new_length, relative_tolerance)
   _ = guarantees.convert_and_back(input, from, to, length, tolerance)
   _ = guarantees.pad_and_trim(input, from, length, new_length, tolerance)
   _ = guarantees.hand_over_both_ways(input, given, length, wanted, new_length, tolerance)

@@ -381,8 +381,29 @@ pub fn identify_convention<T: Float + Ordered>(
   second_length: Length,
   relative_tolerance: F64 = 1e-3,
 ) -> ConventionIdentity fails Problem {
+  claim succeeds == (0.0 <= relative_tolerance <= 0.5)
+
+  // A convention is only given if it fits both outputs, and its constant is the one that's
+  // preferred.
+  spec both = identifying.Outputs { first, first_length, second, second_length }
+  claim if succeeds {
+    every found in conventions_in(result) { identifying.is_best(found, both, relative_tolerance) }
+  }
+
+  // No layout and rule that fit with any constant are left out, so there's never a guess.
+  claim if succeeds {
+    every layout: Layout {
+      every rule: Rule {
+        identifying.is_covered(conventions_in(result), both, layout, rule, relative_tolerance)
+      }
+    }
+  }
+
+  claim never panics
+
   check_relative_tolerance(relative_tolerance)
-  all = identifying.conventions(first, first_length, second, second_length, relative_tolerance)
+  outputs = identifying.Outputs { first, first_length, second, second_length }
+  all = identifying.conventions(outputs, relative_tolerance)
   match all.size {
     0 => :unknown
     1 => :one(all[0])
@@ -391,6 +412,14 @@ pub fn identify_convention<T: Float + Ordered>(
 }
 
 spec fn matches_in(identity: Identity) -> [Match] {
+  match identity {
+    :one(found) => [found]
+    :several(all) => all
+    :unknown => []
+  }
+}
+
+spec fn conventions_in(identity: ConventionIdentity) -> [Convention] {
   match identity {
     :one(found) => [found]
     :several(all) => all

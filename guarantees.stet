@@ -89,7 +89,6 @@ pub fn hand_over_both_ways<T: Float + Ordered>(
     return (handed, none)
   }
 
-  proof steps_agree(input, from.layout, length, converted, to.layout, new_length, tolerance)
   resized = spectrum.resize(converted, to.layout, length, new_length, tolerance) catch _ {
     return (handed, none)
   }

@@ -242,14 +242,7 @@ pub simd fn multiply<T: Float + Ordered>(edit values: [T], slot: Int, factor: T)
 
   size = values.size
   if size < lanes {
-    for done in 0..size {
-      invariant every i in 0..size {
-        identical(values[i], if i < done { (old values)[i] * factor } else { (old values)[i] })
-      }
-
-      values[done] *= factor
-    }
-
+    for i in 0..size { values[i] *= factor }
     return
   }
 

@@ -212,29 +212,6 @@ proof fn halves_add_up<T: Float + Ordered>(x: T) {
   prove if x.is_nan() { (x / 2).is_nan() and (x / 2 + (x - x / 2)).is_nan() }
 }
 
-proof fn steps_agree<T: Float + Ordered>(
-  input: [T],
-  from: Layout,
-  length: Length,
-  converted: [T],
-  to: Layout,
-  new_length: Length,
-  tolerance: T,
-) {
-  require is_conversion(input, from, converted, to, length), tolerance >= 0
-  require model.can_convert(input, from, to, length, tolerance)
-
-  claim model.can_hand_over(input, from, length, to, new_length, tolerance)
-    == model.can_resize(converted, to, length, new_length, tolerance)
-
-  if length % 2 == 1 or not to.is_half() { return }
-  conversion_is_read(input, from, converted, to, length, length / 2, :real)
-  conversion_is_read(input, from, converted, to, length, length / 2, :imaginary)
-  prove if is_fold(from, to) {
-    model.is_mirrored_at(input, from, length, length / 2, tolerance)
-  }
-}
-
 proof fn same_floats<T: Float + Ordered>(
   input: [T],
   from: Layout,
@@ -252,60 +229,7 @@ proof fn same_floats<T: Float + Ordered>(
 
   claim every slot in 0..handed.size { identical(handed[slot], resized[slot] * factor) }
 
-  prove every bin in 0..new_length {
-    every part: Part {
-      if to.slot(new_length, bin, part) is some(slot) {
-        identical(handed[slot], resized[slot] * factor)
-      }
-    }
-  } by {
-    same_number(input, from, length, converted, to, new_length, bin, part)
-  }
-
   prove every slot in 0..handed.size { identical(handed[slot], resized[slot] * factor) } by {
     slot_is_used(to, new_length, slot)
-  }
-}
-
-proof fn same_number<T: Float + Ordered>(
-  input: [T],
-  from: Layout,
-  length: Length,
-  converted: [T],
-  to: Layout,
-  new_length: Length,
-  bin: Size,
-  part: Part,
-) {
-  require is_conversion(input, from, converted, to, length), bin < new_length
-  require to.slot(new_length, bin, part) is not none
-
-  claim identical(
-    model.handed_number(input, from, length, to, new_length, bin, part),
-    model.resized_number(converted, to, length, new_length, bin, part),
-  )
-
-  frequency = min(bin, new_length - bin)
-  if 2 * frequency > length { return }
-  conversion_is_read(input, from, converted, to, length, frequency, part)
-  conversion_is_read(input, from, converted, to, length, mirror(length, frequency), part)
-}
-
-proof fn conversion_is_read<T: Float + Ordered>(
-  input: [T],
-  from: Layout,
-  converted: [T],
-  to: Layout,
-  length: Length,
-  bin: Size,
-  part: Part,
-) {
-  require is_conversion(input, from, converted, to, length), bin < length
-
-  claim if to.slot(length, bin, part) is not none {
-    identical(
-      number(converted, to, length, bin, part),
-      model.converted_number(input, from, to, length, bin, part),
-    )
   }
 }

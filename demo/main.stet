@@ -1,9 +1,12 @@
-// Finds out how an unfamiliar routine stores its spectra, and then puts its output to use.
+// Finds out how an unfamiliar routine stores and scales its spectra, and hands them to another.
 import math { tau }
-import spectrum { Layout }
+import spectrum { Convention, Layout, Scale }
 
 const length = 8
 const centered = Layout { bins: :centered, parts: :split }
+
+// The routine that takes the spectra divides by n, so its numbers are the wave's own amplitudes.
+const receiver = Convention { layout: centered, scale: Scale { rule: :over_n } }
 
 // This stands in for someone else's transform, whose manual has been lost. It needs an even length.
 fn mystery_transform(signal: [F64]) -> List<F64> {
@@ -22,25 +25,42 @@ fn mystery_transform(signal: [F64]) -> List<F64> {
 }
 
 fn print_centered(title: Str, values: [F64]) {
-  numbers = values.map(x => "{x.round_to(1) + 0.0}".pad_start(3))  // Adding 0 turns -0 into 0.
+  numbers = values.map(x => "{x.round_to(1) + 0.0}".pad_start(5))  // Adding 0 turns -0 into 0.
   Console.print(title)
   Console.print("  real      {numbers[..numbers.size / 2].join("")}")
   Console.print("  imaginary {numbers[numbers.size / 2..].join("")}")
 }
 
 fn main() -> u8 {
-  observed = mystery_transform(spectrum.test_signal<F64>(length))
-  :one(found) = spectrum.identify(observed, length) else {
-    Log.line("the routine's layout couldn't be identified")
+  // It takes two lengths to show how a routine's gain depends on the length.
+  short = mystery_transform(spectrum.test_signal<F64>(length))
+  long = mystery_transform(spectrum.test_signal<F64>(2 * length))
+  :one(found) = spectrum.identify_convention(short, length, long, 2 * length) else {
+    Log.line("the routine's convention couldn't be identified")
     return 1
   }
 
-  Console.print("found {found.layout}, with a gain of {found.gain}")
+  Console.print("found {found.layout}")
+  Console.print("with {found.scale}")
 
   // A slow sine, plus the fastest wave that eight samples can hold.
   signal = List.filled_by(length, i => (tau * F64(i) / F64(length)).sin() + (-1.0).powi(i))
-  unscaled = mystery_transform(signal).map(x => x / found.gain)
-  values = spectrum.convert(unscaled, found.layout, centered, length)
+  frame = mystery_transform(signal)
+  print_centered("handed over at 10", spectrum.hand_over(frame, found, length, receiver, 10))
+  Console.print(
+    "by a factor of {spectrum.hand_over_factor<F64>(found.scale, length, receiver.scale, 10)}"
+  )
+
+  // A buffer can be used again for each frame. With no scale given, this is an unscaled DFT.
+  var values = List.filled(centered.size(length), 0.0)
+  spectrum.hand_over_into(
+    frame,
+    found,
+    length,
+    edit values,
+    Convention { layout: centered },
+    length,
+  )
   print_centered("centered", values)
 
   padded = spectrum.resize(values, centered, length, 11)

@@ -2,7 +2,6 @@
 //
 // A routine's *gain* is how many times larger its numbers are than an unscaled DFT's.
 
-import hint
 import ./layouts { Layout, Length }
 
 // What a routine divides by, at length n.
@@ -64,7 +63,6 @@ inline fn ratio(from: Scale, length: Length, to: Scale, new_length: Length) -> F
 // This sets the constants' exponents aside, so that nothing overflows or underflows on the way. It
 // would suit any constants, but is slower.
 fn extreme_ratio(from: Scale, length: Length, to: Scale, new_length: Length) -> F64 {
-  hint.no_inline()
   (given, given_exponent) = from.constant.frexp()
   (wanted, wanted_exponent) = to.constant.frexp()
   ratio(Scale { ..from, constant: given }, length, Scale { ..to, constant: wanted }, new_length)

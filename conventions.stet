@@ -32,7 +32,11 @@ pub spec fn is_best<T: Float + Ordered>(
   (layout, rule, constant) = (found.layout, found.scale.rule, found.scale.constant)
   if outputs.first.size != layout.size(outputs.first_length) { return false }
 
-  by_dc = dc_gain(outputs.first, layout, outputs.first_length) * rule.divisor(outputs.first_length)
+  by_dc = model.constant_for(
+    dc_gain(outputs.first, layout, outputs.first_length),
+    rule,
+    outputs.first_length,
+  )
   fits_both(outputs, layout, rule, constant, tolerance)
     and if any exponent: Exponent {
       fits_both(outputs, layout, rule, power_of_two(exponent), tolerance)

@@ -3,7 +3,7 @@
 // judges.
 
 import ./layouts { Layout, Length, Part }
-import ./scales { Scale }
+import ./scales { Rule, Scale }
 
 // The bin of the opposite frequency.
 pub spec fn mirror(length: Int, bin: Int) -> Int {
@@ -299,6 +299,15 @@ pub spec fn gain(scale: Scale, length: Length) -> F64 {
     :plain => scale.constant
     :over_sqrt_n => scale.constant / F64(length).sqrt()
     :over_n => scale.constant / F64(length)
+  }
+}
+
+// The constant that a gain at one length implies.
+pub spec fn constant_for(observed_gain: F64, rule: Rule, length: Length) -> F64 {
+  match rule {
+    :plain => observed_gain
+    :over_sqrt_n => observed_gain * F64(length).sqrt()
+    :over_n => observed_gain * F64(length)
   }
 }
 

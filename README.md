@@ -1,7 +1,7 @@
 # spectrum
 Converts frequency spectra among full, centered and half-length layouts, for odd and even lengths. It
-also pads and trims them, and works out a routine's layout from a test signal. A spectrum is one flat
-list of F32s or F64s.
+also pads and trims them, works out a routine's layout and scale from a test signal, and hands spectra
+from one routine to another. A spectrum is one flat list of F32s or F64s.
 
 Add it to your project with `stet add PATH/TO/THIS/FOLDER dsp/spectrum`.
 
@@ -25,7 +25,48 @@ fn main() {
 }
 ```
 
-demo/main.stet identifies an unknown routine and uses its output. Build it with
+## Handing a spectrum to another routine
+Describe each routine once, by hand or from its outputs for the test signal. Then one call changes a
+spectrum's layout, length and scale, and keeps its wave at the same level.
+
+```stet
+import dsp/spectrum { Convention, Layout, Scale }
+
+const receiver = Convention { layout: Layout { bins: :full }, scale: Scale { rule: :over_n } }
+
+// `transform` is someone else's routine, which here turns out to be tucked, with a gain of 2.
+fn main() {
+  short = transform(spectrum.test_signal<F32>(15))
+  long = transform(spectrum.test_signal<F32>(16))
+  :one(sender) = spectrum.identify_convention(short, 15, long, 16) else {
+    Log.line("no convention fits, or several do")
+    return
+  }
+
+  frame = transform([1, 2, 3, 4])  // [20, -4, -4, 4]
+  handed = spectrum.hand_over(frame, sender, 4, receiver, new_length: 4, tolerance: 1e-4)
+  Console.print("{handed}")  // [2.5, 0, -0.5, 0.5, -0.5, 0, -0.5, -0.5]
+}
+```
+
+A `Convention` is a `layout` and a `scale`. A `Scale` has a `constant`, 1 by default, and a `rule`. At
+length n, the routine's *gain* over an unscaled DFT is the constant for `:plain` (the default), the
+constant over √n for `:over_sqrt_n`, or the constant over n for `:over_n`.
+
+- **The numbers** are those of `convert` at the old length, then `resize` in the wanted layout, and then
+  multiplying each by one factor. Products round and overflow as usual.
+- **The factor** is (wanted gain at the new length ÷ given gain at the old length) × (new length ÷ old
+  length), worked out in F64 and then rounded to your float type. It's exactly 1 if the scales are equal,
+  and either the lengths are too or the rule is `:over_n`.
+- **It's refused** whenever that `convert` or `resize` would be, for the same reason. So the tolerance is
+  in the input's units, and a fold checks even the bins that trimming drops. Otherwise it's a `:bad_scale`
+  if a constant isn't positive and finite, or the factor is infinite or below the smallest normal float.
+- **`identify_convention`** lists each layout and rule for which one constant fits both outputs. That
+  constant is the power of two nearest 1 that fits. If none does, it's the one that the first output's DC
+  gives, or failing that, any that fits. Use an odd and an even length, such as 15 and 16. Lengths as close
+  as 1,000 and 1,001 fit all three rules at the default tolerance.
+
+demo/main.stet does the whole job for an unknown routine. Build it with
 `stet build demo/main.stet -o tmp/demo`, and run `tmp/demo`.
 
 ## Calls
@@ -37,13 +78,19 @@ demo/main.stet identifies an unknown routine and uses its output. Build it with
 | `resize(input, layout, length, new_length, tolerance = 0)` | Pads the highest frequencies with zeros, or trims them. |
 | `convert_into(input, from, edit output, to, length, tolerance = 0)` | `convert`, into your own buffer. |
 | `resize_into(input, layout, length, edit output, new_length, tolerance = 0)` | `resize`, into your own buffer. |
+| `hand_over(input, from, length, to, new_length, tolerance = 0)` | Returns the same wave's spectrum in another convention, at the new length. |
+| `hand_over_into(input, from, length, edit output, to, new_length, tolerance = 0)` | `hand_over`, into your own buffer. |
+| `hand_over_factor<F32>(from.scale, length, to.scale, new_length)` | Returns the factor that those two multiply by. |
 | `check_mirrored(input, layout, length, tolerance = 0)` | Fails unless the spectrum could be a real signal's. |
 | `test_signal<F32>(length)` | Returns a real signal to give to a routine. |
 | `identify(observed, length, relative_tolerance = 1e-3)` | Reads that routine's output, and returns `:one(match)`, `:several(matches)` or `:unknown`. A match has a `layout` and a `gain`. |
+| `identify_convention(first, first_length, second, second_length, relative_tolerance = 1e-3)` | Reads its outputs at two lengths, which may be equal, and returns `:one(convention)`, `:several(conventions)` or `:unknown`. |
+| `scale.gain(length)` | The gain at that length. |
 | `layout.size(length)` | The number of floats that a buffer needs. |
 | `layout.slot(length, bin, part)` | Where a bin's `:real` or `:imaginary` part is, if it's stored. |
 
-A call that's refused fails with a `Problem`, which prints as a message.
+A call that's refused fails with a `Problem`, which prints as a message. Only a hand-over scales. A relative
+tolerance above 0.5 is a `:bad_tolerance`, so that a silent or negated output never fits.
 
 ## Layouts
 A `Layout` has three fields. `bins` says which bins are stored. Here `r1` and `i1` are the parts of
@@ -71,8 +118,8 @@ each frequency with its negative, which for a real signal flips the signs of the
   negative, and DC and Nyquist have to be real, within the tolerance in each float. The tolerance is
   absolute, so scale it to your data.
 - **Padding** an even length gives half of Nyquist to the positive frequency and half to the negative.
-  **Trimming** to an even length adds the two. Nothing is rescaled, so to resample a signal, multiply
-  by `new_length / length` yourself.
+  **Trimming** to an even length adds the two. `resize` doesn't rescale, so to resample a signal at the
+  same level, use `hand_over`.
 - **Padding a half layout** of even length fails if it would lose more than the tolerance. That takes
   an imaginary part at Nyquist, or a Nyquist value so near zero that its half underflows. A whole layout
   splits such a value unevenly, which a later fold notices. So if your signal can fade to nothing, pass
@@ -85,13 +132,17 @@ On an AVX-512 server, `convert_into` takes about 25 ns at length 64. At 4,096 an
 about as long as copying a full spectrum, or less. With AVX2 alone, a fold takes up to 1.5 times as long
 as that copy. Buffers that begin on a cache line, as most lists do, are the fastest.
 
-`convert` and `resize` use several threads for a spectrum of more than about 100,000 to 200,000 samples,
-depending on its layout. At a million, that's over twice as fast on four cores. `STET_CORES=1` turns it off. A
-program that calls either one is about 1 MB larger for the threads' runtime. The other calls stay on your
-thread and don't link it, so use the `_into` calls in an audio callback.
+`hand_over_into` takes a fifth to three quarters as long as `convert_into`, `resize_into` and a vector
+multiply, from a few thousand bins up. At length 64 and below, the two are about level, since it works
+out its factor on each call.
 
-To time your machine, build and run bench/main.stet for single calls, or bench/audio.stet for an audio
-program's load.
+`convert`, `resize` and `hand_over` use several threads for a spectrum of more than about 100,000 to
+200,000 samples, depending on its layout. At a million, that's over twice as fast on four cores.
+`STET_CORES=1` turns it off. A program that calls any of them is about 1 MB larger for the threads' runtime.
+The other calls stay on your thread and don't link it, so use the `_into` calls in an audio callback.
+
+To time your machine, build and run bench/main.stet for single calls, bench/handing.stet for hand-overs,
+or bench/audio.stet for an audio program's load.
 
 ## What's proved, and what's tested
 These are proved for F32 and F64, for every layout and length, through the table of slots, the vector
@@ -113,10 +164,19 @@ loops and the threads. "The same bits" tells -0 from +0, though Stet treats all 
   - In a whole layout, such a value comes back as `x / 2 + (x - x / 2)`. That this is `x` is only tested,
     on every F32 whose half underflows and on a sample of F64s.
 - **Resizing** with the right sizes and a valid tolerance is only refused in those two ways.
+- **Handing over.** Both forms give the same bits as `convert`, `resize` and multiplying by
+  `hand_over_factor`. Given a buffer of the right size, they're refused just when one of those is. They say
+  `:bad_scale` only if the factor is all that's wrong.
+- **The factor** is refused if a constant isn't positive and finite. It's always a finite, normal float, and
+  is exactly 1 where that's promised. For constants from 1e-100 to 1e100, it's the formula's, and is
+  refused just when that's out of range. Beyond those, its value is only tested.
 - **`identify`** names just the layouts that fit its copy of the test signal's spectrum at some positive
   gain, so it never gives `:one` when two fit. Each fits at the gain that's given with it. That its copy is
   right is only tested.
-- **Buffers.** When an `_into` call is refused, the output is unchanged. Those two and `check_mirrored`
+- **`identify_convention`** names just the layouts and rules that fit that copy at both lengths with some
+  constant, so it never gives `:one` when two fit. Each fits with the constant that's given, which is chosen
+  as described above. It and `identify` are refused just when the relative tolerance isn't from 0 to 0.5.
+- **Buffers.** When an `_into` call is refused, the output is unchanged. Those three and `check_mirrored`
   don't allocate. That's checked in this package's own native builds, and not in your program.
 - **No panics.** None of those calls panics, and nor does `test_signal`, unless memory runs out. So the
   guards that `stet add` counts are still tested as they run, but can't fail. A length that's out of
@@ -132,7 +192,12 @@ a plain loop's result. So these are only tested:
 - The machine code agrees too. test/built.sh compares both forms of each call on real vector instructions,
   with and without AVX-512, and on real threads, up to four million bins. Its spectra have zeros,
   infinities and subnormals, and it spoils real and imaginary parts by the least that's refused.
-- Resizing gives the spectrum of the same wave, sampled at another rate.
+- Resizing gives the spectrum of the same wave, sampled at another rate, and a hand-over gives what the
+  other routine would make of that wave.
 - `identify` finds every layout from a real transform of `test_signal`, at each length up to 40, and at
   drawn lengths and gains with errors that are just within the tolerance.
-- A call that's refused for any other reason than a fold gives the right `Problem`.
+- `identify_convention` finds every layout and rule from real transforms at lengths 15 and 16, and at drawn
+  lengths and constants. It lists no pair twice, and the powers of two that it tries are all that there are.
+- A silent or negated output is unknown.
+- A conversion or a resizing that's refused for any other reason than a fold gives the right `Problem`, and
+  a hand-over gives the same one as the separate steps.

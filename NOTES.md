@@ -8,12 +8,16 @@ There are none.
 2. The vector code gives me the same numbers as the plain version, at every length, odd or even.
 3. My spectrum is never folded in half unless it's mirrored within my tolerance.
 4. Padding and then trimming gives me my spectrum back, including its highest frequency.
-5. A call that's refused, including a hand-over, leaves my output buffer as it was.
+5. A call that's refused, including a hand-over, leaves my output buffer as it was. So a refused frame
+   leaves even the earlier frames unwritten, unlike in a loop of hand-overs.
 6. I'm never told that my routine has a layout that doesn't fit its output, nor given a guess
    when several fit.
 7. A hand-over gives me exactly the bits of converting, resizing and multiplying by the factor, and is
    refused whenever those would be.
 8. I'm never given a convention that doesn't fit both outputs, nor just one when several fit.
+9. Each frame of a spectrogram gets exactly the bits that handing it over by itself would give, whatever
+   its neighbors hold.
+10. If any frame would be refused by itself, the whole spectrogram is refused.
 
 ## Other rules
 - The tolerance is absolute, and applies to each real and each imaginary part by itself, so it's the
@@ -35,8 +39,13 @@ There are none.
 - Trimming drops the frequencies above the new length's highest, however large they are.
 - A negative or NaN tolerance is refused, even by a call that wouldn't have used it.
 - A length is at least 1, so there's no empty spectrum.
-- A hand-over with several faults reports the one that the separate steps would meet first: converting's,
-  then resizing's (which include the buffer's size), and then a bad scale.
+- A single hand-over with several faults reports the one that the separate steps would meet first:
+  converting's, then resizing's (which include the buffer's size), and then a bad scale.
+- A spectrogram's own faults come before any frame's, name no frame, and count even with no frames. In
+  order, they're a partial frame, a bad tolerance, a buffer of the wrong size and a bad scale. After those
+  comes the first frame that's refused, counting from 0, with the reason that it would get by itself.
+- A spectrogram can have any number of frames, even none. A result that's too large for any list runs out
+  of memory, unless the call is refused. No buffer fits it, and that refusal still gives its exact size.
 - Only the factor itself has to be in range. A gain, or a ratio of gains, that's too large or too small
   for an F64 doesn't make a scale bad, or cost the factor any precision.
 - `identify` accepts any positive gain. It reports DC's if that fits, and otherwise another that does.

@@ -46,6 +46,24 @@ pub inline fn hand_over<T: Float + Ordered>(
   }
 }
 
+// Hands over `count` frames that are back to back. The caller has to check them all first.
+pub inline fn hand_over_frames<T: Float + Ordered>(
+  input: [T],
+  count: Size,
+  from: Places,
+  edit output: [T],
+  to: Places,
+  factor: T,
+  is_zeroed: Bool,
+  pace: any Pace,
+) {
+  (size, new_size) = (from.layout.size(from.length), to.layout.size(to.length))
+  for number in 0..count {
+    frame = input.chunk(number, size)
+    hand_over(frame, from, edit output.chunk(number, new_size), to, factor, is_zeroed, pace)
+  }
+}
+
 // Multiplies DC, and the frequencies up to `highest` and their negatives.
 inline fn multiply_up_to<T: Float + Ordered>(
   edit values: [T],

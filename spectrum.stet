@@ -59,6 +59,31 @@ Problem is Shown {
   }
 }
 
+// Why a spectrogram was refused. The first of these that applies is the one that's given.
+pub type FramesProblem =
+  | partial_frame(InputSizes)
+  | bad_tolerance
+  | bad_scale
+  | refused_frame(RefusedFrame)
+
+// Sizes in floats.
+pub data InputSizes { input: Size, frame: Size }
+
+// A frame's number counts from 0, and its reason is what `hand_over` would say of it.
+pub data RefusedFrame { number: Size, reason: Problem }
+
+FramesProblem is Shown {
+  fn text(self) -> Text {
+    match self {
+      :partial_frame(sizes) =>
+        "the input has {sizes.input} floats, which isn't a whole number of frames of {sizes.frame}"
+      :bad_tolerance => "{Problem.bad_tolerance}"
+      :bad_scale => "{Problem.bad_scale}"
+      :refused_frame(frame) => "frame {frame.number}: {frame.reason}"
+    }
+  }
+}
+
 // Returns the same spectrum in another layout. `length` is the signal's, since a half layout's size
 // doesn't always tell it.
 //
@@ -263,6 +288,38 @@ pub fn hand_over_into<T: Float + Ordered>(
   handing.hand_over(input, source, edit output, target, factor, is_zeroed: false, pace: AtOnce {})
 }
 
+// Hands over a spectrogram, which is any number of frames back to back, each laid out by itself.
+// Returns what `hand_over` gives for each frame, in order and back to back. If that would refuse
+// any, this fails and names the first.
+//
+// Frames are taken one at a time, and a large one is handed over on several threads.
+pub fn hand_over_frames<T: Float + Ordered>(
+  input: [T],
+  from: Convention,
+  length: Length,
+  to: Convention,
+  new_length: Length,
+  tolerance: T = 0,
+) -> List<T> fails FramesProblem {
+  count = count_frames(input, from.layout, length)
+  check_tolerance(tolerance) catch _ { fail :bad_tolerance }
+  factor = scales.factor<T>(from.scale, length, to.scale, new_length) else fail :bad_scale
+  (source, target) = (Places(from.layout, length), Places(to.layout, new_length))
+  check_frames(input, count, source, to.layout, new_length, tolerance, Threaded {})
+  var output = List.filled(count.checked_mul(to.layout.size(new_length)) else out_of_memory(), T(0))
+  handing.hand_over_frames(
+    input,
+    count,
+    source,
+    edit output,
+    target,
+    factor,
+    is_zeroed: true,
+    pace: Threaded {},
+  )
+  output
+}
+
 // Returns the factor that a hand-over multiplies by, which is
 // (wanted gain at `new_length` / given gain at `length`) * (`new_length` / `length`).
 // It's worked out in F64, and then rounded.
@@ -455,6 +512,36 @@ inline fn check_output<T>(output: [T], layout: Layout, length: Length) fails Pro
   expected = layout.size(length)
   if output.size != expected {
     fail :wrong_output_size(Sizes { expected, actual: output.size })
+  }
+}
+
+inline fn count_frames<T>(input: [T], layout: Layout, length: Length) -> Size fails FramesProblem {
+  frame_size = layout.size(length)
+  if input.size % frame_size != 0 {
+    fail :partial_frame(InputSizes { input: input.size, frame: frame_size })
+  }
+
+  input.size / frame_size
+}
+
+// Fails at the first frame that a hand-over would refuse for the numbers that it holds.
+inline fn check_frames<T: Float + Ordered>(
+  input: [T],
+  count: Size,
+  from: Places,
+  to: Layout,
+  new_length: Length,
+  tolerance: T,
+  pace: any Pace,
+) fails FramesProblem {
+  for number in 0..count {
+    frame = input.chunk(number, from.layout.size(from.length))
+    {
+      check_fold(frame, from, to, tolerance, pace)
+      check_nyquist(frame, from, to, new_length, tolerance)
+    } catch reason {
+      fail :refused_frame(RefusedFrame { number, reason })
+    }
   }
 }
 

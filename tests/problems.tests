@@ -1,5 +1,5 @@
 // The claims say when a call is refused. These say what the caller is then told.
-import spectrum { Layout, Problem, Sizes }
+import spectrum { FramesProblem, InputSizes, Layout, Problem, RefusedFrame, Sizes }
 
 const full = Layout { bins: :full }
 
@@ -35,4 +35,13 @@ test "a problem prints as a message" {
     == "the Nyquist value is too small to halve exactly, so padding needs a tolerance"
   expect "{Problem.bad_scale}"
     == "a constant isn't positive and finite, or the factor isn't a normal float"
+}
+
+test "a spectrogram's problem prints as a message, which only names a frame that's at fault" {
+  expect "{FramesProblem.partial_frame(InputSizes { input: 7, frame: 4 })}"
+    == "the input has 7 floats, which isn't a whole number of frames of 4"
+  expect "{FramesProblem.bad_tolerance}" == "{Problem.bad_tolerance}"
+  expect "{FramesProblem.bad_scale}" == "{Problem.bad_scale}"
+  expect "{FramesProblem.refused_frame(RefusedFrame { number: 1, reason: :not_mirrored(2) })}"
+    == "frame 1: bin 2 isn't mirrored within the tolerance"
 }

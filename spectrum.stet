@@ -63,11 +63,15 @@ Problem is Shown {
 pub type FramesProblem =
   | partial_frame(InputSizes)
   | bad_tolerance
+  | wrong_output_size(OutputSizes)
   | bad_scale
   | refused_frame(RefusedFrame)
 
 // Sizes in floats.
 pub data InputSizes { input: Size, frame: Size }
+
+// Sizes in floats. Many frames at a long new length can need more than a Size holds.
+pub data OutputSizes { expected: i128, actual: Size }
 
 // A frame's number counts from 0, and its reason is what `hand_over` would say of it.
 pub data RefusedFrame { number: Size, reason: Problem }
@@ -78,6 +82,8 @@ FramesProblem is Shown {
       :partial_frame(sizes) =>
         "the input has {sizes.input} floats, which isn't a whole number of frames of {sizes.frame}"
       :bad_tolerance => "{Problem.bad_tolerance}"
+      :wrong_output_size(sizes) =>
+        "the output has {sizes.actual} floats, and should have {sizes.expected}"
       :bad_scale => "{Problem.bad_scale}"
       :refused_frame(frame) => "frame {frame.number}: {frame.reason}"
     }
@@ -318,6 +324,40 @@ pub fn hand_over_frames<T: Float + Ordered>(
     pace: Threaded {},
   )
   output
+}
+
+// Like `hand_over_frames`, but fills a buffer that has `to.layout.size(new_length)` floats for each
+// frame. It doesn't allocate, or use other threads. Every frame is checked before any is written,
+// so a refusal leaves the whole buffer as it was.
+pub fn hand_over_frames_into<T: Float + Ordered>(
+  input: [T],
+  from: Convention,
+  length: Length,
+  edit output: [T],
+  to: Convention,
+  new_length: Length,
+  tolerance: T = 0,
+) fails FramesProblem {
+  count = count_frames(input, from.layout, length)
+  check_tolerance(tolerance) catch _ { fail :bad_tolerance }
+  expected = i128(count) * to.layout.size(new_length)
+  if output.size != expected {
+    fail :wrong_output_size(OutputSizes { expected, actual: output.size })
+  }
+
+  factor = scales.factor<T>(from.scale, length, to.scale, new_length) else fail :bad_scale
+  (source, target) = (Places(from.layout, length), Places(to.layout, new_length))
+  check_frames(input, count, source, to.layout, new_length, tolerance, AtOnce {})
+  handing.hand_over_frames(
+    input,
+    count,
+    source,
+    edit output,
+    target,
+    factor,
+    is_zeroed: false,
+    pace: AtOnce {},
+  )
 }
 
 // Returns the factor that a hand-over multiplies by, which is

@@ -1,6 +1,7 @@
 import random
 import spectrum {
-  Convention, FramesProblem, InputSizes, Layout, RefusedFrame, Rule, Scale, hand_over_frames,
+  Convention, FramesProblem, InputSizes, Layout, OutputSizes, RefusedFrame, Rule, Scale,
+  hand_over_frames, hand_over_frames_into,
 }
 import ./samples { bits }
 
@@ -28,10 +29,34 @@ fn refused_at(number: Size, reason: spectrum.Problem) -> Outcome {
   :refused(:refused_frame(RefusedFrame { number, reason }))
 }
 
+fn wrong_buffer(expected: i128, actual: Size) -> Outcome {
+  :refused(:wrong_output_size(OutputSizes { expected, actual }))
+}
+
 fn outcome<T: Float + Ordered>(call: fn() -> List<T> fails FramesProblem) -> Outcome {
   :gave(bits(call() catch problem { return :refused(problem) }))
 }
 
+// Fills a buffer of sevens, which a refusal has to leave as it was.
+fn filled<T: Float + Ordered>(
+  input: [T],
+  from: Convention,
+  length: Int,
+  buffer_size: Size,
+  to: Convention,
+  new_length: Int,
+  tolerance: T = 0,
+) -> Outcome {
+  var output = List.filled(buffer_size, T(7))
+  hand_over_frames_into(input, from, length, edit output, to, new_length, tolerance) catch problem {
+    expect output.all(x => x == 7)
+    return :refused(problem)
+  }
+
+  :gave(bits(output))
+}
+
+// Tries both forms, which have to agree.
 fn handed<T: Float + Ordered>(
   input: [T],
   from: Convention,
@@ -40,7 +65,10 @@ fn handed<T: Float + Ordered>(
   new_length: Int,
   tolerance: T = 0,
 ) -> Outcome {
-  outcome(() => hand_over_frames(input, from, length, to, new_length, tolerance))
+  returned = outcome(() => hand_over_frames(input, from, length, to, new_length, tolerance))
+  buffer_size = input.size / from.layout.size(length) * to.layout.size(new_length)
+  expect filled(input, from, length, buffer_size, to, new_length, tolerance) == returned
+  returned
 }
 
 test "frames change their layout and their scale" {
@@ -94,6 +122,25 @@ test "a bad tolerance or scale comes before a frame's fault" {
 
 test "a frame is refused before anything is allocated" {
   expect hand_over_frames(uneven_frames, full, 4, tucked, 1 << 47) fails :refused_frame(_)
+}
+
+test "a buffer has to be exactly the result's size, even with no frames" {
+  size = each(8, 15, 17, 24)
+  expect filled(two_frames, doubled, 4, size, over_n, 4) == wrong_buffer(16, size)
+  expect filled(List<F64>(), doubled, 4, size, over_n, 4) == wrong_buffer(0, size)
+}
+
+test "a buffer's size comes after a partial frame and a bad tolerance, and before other faults" {
+  to = each(tucked, badly_scaled)
+  expect filled(uneven_frames[1..], full, 4, 5, to, 4) is :refused(:partial_frame(_))
+  expect filled(uneven_frames, full, 4, 5, to, 4, -1.0) == :refused(:bad_tolerance)
+  expect filled(uneven_frames, full, 4, 5, to, 4) == wrong_buffer(12, 5)
+}
+
+// In 64 bits, this result's size would wrap around to the buffer's.
+test "a result that's too large for any buffer is refused, with its exact size" {
+  input = List.filled(1 << 16, 1.0)
+  expect filled(input, tucked, 1, 0, full, 1 << 47) == wrong_buffer(i128(1) << 64, 0)
 }
 
 // The loop that the call replaces.

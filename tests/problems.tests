@@ -1,5 +1,5 @@
 // The claims say when a call is refused. These say what the caller is then told.
-import spectrum { FramesProblem, InputSizes, Layout, Problem, RefusedFrame, Sizes }
+import spectrum { FramesProblem, InputSizes, Layout, OutputSizes, Problem, RefusedFrame, Sizes }
 
 const full = Layout { bins: :full }
 
@@ -41,6 +41,8 @@ test "a spectrogram's problem prints as a message, which only names a frame that
   expect "{FramesProblem.partial_frame(InputSizes { input: 7, frame: 4 })}"
     == "the input has 7 floats, which isn't a whole number of frames of 4"
   expect "{FramesProblem.bad_tolerance}" == "{Problem.bad_tolerance}"
+  expect "{FramesProblem.wrong_output_size(OutputSizes { expected: 16, actual: 15 })}"
+    == "the output has 15 floats, and should have 16"
   expect "{FramesProblem.bad_scale}" == "{Problem.bad_scale}"
   expect "{FramesProblem.refused_frame(RefusedFrame { number: 1, reason: :not_mirrored(2) })}"
     == "frame 1: bin 2 isn't mirrored within the tolerance"

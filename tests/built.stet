@@ -2,7 +2,7 @@
 // time. test/built.sh runs this.
 
 import random
-import spectrum { Convention, Layout, Length, Part, Parts, Scale }
+import spectrum { Convention, FramesProblem, Layout, Length, Part, Parts, RefusedFrame, Scale }
 import ./plain
 import ./refusals { refused_bins }
 import ./samples { bits }
@@ -61,6 +61,49 @@ fn check_hand_over<T: Float + Ordered>(
   var output = samples.unwritten<T>(wanted, new_length)
   spectrum.hand_over_into(input, from, length, edit output, to, new_length, T.infinity())
   check(bits(output) == expected, "handing over into a buffer of {new_length}, {what}")
+}
+
+// Hands over frames that all differ, and then spoils the last so that it can't be folded.
+fn check_frames<T: Float + Ordered>(
+  given: Layout,
+  length: Length,
+  wanted: Layout,
+  new_length: Length,
+  count: Size,
+) {
+  what = "{count} frames from {given} at {length} to {wanted} at {new_length}, in F{T.float_bits()}"
+  from = Convention { layout: given, scale: Scale { rule: :over_sqrt_n } }
+  to = Convention { layout: wanted, scale: Scale { constant: 0.3 } }
+  var rng = random.new(length + count)
+  frames = List.filled_by(count, _ => samples.awkward_mirrored<T>(edit rng, given, length))
+  var input = frames.flat_map(frame => frame)
+  expected = bits(frames.flat_map(frame => plain.hand_over(frame, from, length, to, new_length)))
+  returned = spectrum.hand_over_frames(input, from, length, to, new_length, 1)
+  check(bits(returned) == expected, "handing over {what}")
+  var output = List.filled(expected.size, T.nan())
+  spectrum.hand_over_frames_into(input, from, length, edit output, to, new_length, 1)
+  check(bits(output) == expected, "filling a buffer with {what}")
+  if given.is_half() or not wanted.is_half() { return }
+
+  bin = rng.between(1, (length - 1) / 2)
+  slot = given.slot(length, bin, :real) else panic("a whole layout has every slot")
+  input.chunk(count - 1, given.size(length))[slot] = T.nan()
+  output.fill(7)
+  refusal = RefusedFrame { number: count - 1, reason: :not_mirrored(bin) }
+  by_list = refused_frame(() => {
+    _ = spectrum.hand_over_frames(input, from, length, to, new_length, 1)
+  })
+
+  by_buffer = refused_frame(
+    () => spectrum.hand_over_frames_into(input, from, length, edit output, to, new_length, 1)
+  )
+  check(by_list == refusal and by_buffer == refusal, "refusing {what}")
+  check(output.all(x => x == 7), "leaving the buffer alone when refusing {what}")
+}
+
+fn refused_frame(call: fn() fails FramesProblem) -> RefusedFrame? {
+  call() catch :refused_frame(frame) { return frame }
+  none
 }
 
 // Takes a random real signal's spectrum through each call.
@@ -161,6 +204,12 @@ fn main() {
         check_calls<F32>(from, to, length)
         check_calls<F64>(from, to, length)
       }
+
+      // Most of these frames begin partway through a cache line.
+      for (length, new_length) in [(101, 101), (100, 151), (101, 70)] {
+        check_frames<F32>(from, length, to, new_length, 5)
+        check_frames<F64>(from, length, to, new_length, 5)
+      }
     }
   }
 
@@ -178,6 +227,8 @@ fn main() {
   tucked = Layout { bins: :half_tucked, sign: :positive }
   check_calls<F32>(centered, tucked, 1 << 22)
   check_calls<F64>(tucked, centered, (1 << 22) + 1)
+  check_frames<F32>(centered, 1024, tucked, 1500, 10_000)
+  check_frames<F64>(centered, 300_000, tucked, 300_001, 3)
   check_tiny_nyquists()
   check_identify(centered, 1 << 22)
   check_identify(tucked, (1 << 22) + 1)

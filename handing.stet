@@ -57,8 +57,32 @@ pub inline fn hand_over_frames<T: Float + Ordered>(
   is_zeroed: Bool,
   pace: any Pace,
 ) {
+  proved require input.size == count * from.size(), output.size == count * to.size()
+  proved require factor > 0, factor.is_finite()
+  proved require not is_zeroed or every slot in 0..output.size { identical(output[slot], T(0)) }
+
+  claim model.are_handed_over(
+    input, count, from.layout, from.length, output, to.layout, to.length, factor,
+  )
+
   (size, new_size) = (from.layout.size(from.length), to.layout.size(to.length))
   for number in 0..count {
+    invariant every slot in number * new_size..output.size {
+      identical(output[slot], (old output)[slot])
+    }
+
+    invariant every done in 0..number {
+      model.is_hand_over(
+        model.frame(input, from.layout, from.length, done),
+        from.layout,
+        from.length,
+        model.frame(output, to.layout, to.length, done),
+        to.layout,
+        to.length,
+        factor,
+      )
+    }
+
     frame = input.chunk(number, size)
     hand_over(frame, from, edit output.chunk(number, new_size), to, factor, is_zeroed, pace)
   }

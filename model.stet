@@ -294,6 +294,61 @@ pub spec fn can_hand_over<T: Float + Ordered>(
     and (nyquist.is_nan() or is_within(nyquist / 2 + nyquist / 2, nyquist, tolerance))
 }
 
+// One frame of a spectrogram, counting from 0.
+pub spec fn frame<T: Float + Ordered>(
+  values: [T],
+  layout: Layout,
+  length: Length,
+  index: Int,
+) -> [T] {
+  require 0 <= index, (index + 1) * layout.size(length) <= values.size
+
+  claim result.size == layout.size(length)
+
+  values[index * layout.size(length)..(index + 1) * layout.size(length)]
+}
+
+// Whether both lists are `count` frames, and each of the output's is the hand-over of the input's.
+pub spec fn are_handed_over<T: Float + Ordered>(
+  input: [T],
+  count: Int,
+  from: Layout,
+  length: Length,
+  output: [T],
+  to: Layout,
+  new_length: Length,
+  factor: T,
+) -> Bool {
+  input.size == count * from.size(length)
+    and output.size == count * to.size(new_length)
+    and every index in 0..count {
+      is_hand_over(
+        frame(input, from, length, index),
+        from,
+        length,
+        frame(output, to, new_length, index),
+        to,
+        new_length,
+        factor,
+      )
+    }
+}
+
+// Whether each of the first `count` frames can be handed over.
+pub spec fn can_hand_over_frames<T: Float + Ordered>(
+  input: [T],
+  count: Int,
+  from: Layout,
+  length: Length,
+  to: Layout,
+  new_length: Length,
+  tolerance: T,
+) -> Bool {
+  count * from.size(length) <= input.size and every index in 0..count {
+    can_hand_over(frame(input, from, length, index), from, length, to, new_length, tolerance)
+  }
+}
+
 pub spec fn gain(scale: Scale, length: Length) -> F64 {
   match scale.rule {
     :plain => scale.constant

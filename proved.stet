@@ -21,6 +21,8 @@ pub fn call_in_f32(
   _ = spectrum.resize(input, from, length, new_length, tolerance)
   spectrum.hand_over_into(input, given, length, edit output, wanted, new_length, tolerance)
   _ = spectrum.hand_over(input, given, length, wanted, new_length, tolerance)
+  spectrum.hand_over_frames_into(input, given, length, edit output, wanted, new_length, tolerance)
+  _ = spectrum.hand_over_frames(input, given, length, wanted, new_length, tolerance)
   spectrum.check_mirrored(input, from, length, tolerance)
   _ = spectrum.test_signal<F32>(length)
   _ = spectrum.identify(input, length, relative_tolerance)
@@ -48,6 +50,8 @@ pub fn call_in_f64(
   _ = spectrum.resize(input, from, length, new_length, tolerance)
   spectrum.hand_over_into(input, given, length, edit output, wanted, new_length, tolerance)
   _ = spectrum.hand_over(input, given, length, wanted, new_length, tolerance)
+  spectrum.hand_over_frames_into(input, given, length, edit output, wanted, new_length, tolerance)
+  _ = spectrum.hand_over_frames(input, given, length, wanted, new_length, tolerance)
   spectrum.check_mirrored(input, from, length, tolerance)
   _ = spectrum.test_signal<F64>(length)
   _ = spectrum.identify(input, length, relative_tolerance)

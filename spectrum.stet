@@ -246,6 +246,11 @@ pub fn hand_over<T: Float + Ordered>(
     model.is_hand_over(input, from.layout, length, result, to.layout, new_length, expected)
   }
 
+  claim if is_well_formed and not can_move {
+    fails problem
+      and is_reason(problem, input, from.layout, length, to.layout, new_length, tolerance)
+  }
+
   claim never panics
 
   check_input(input, from.layout, length, tolerance)
@@ -307,6 +312,30 @@ pub fn hand_over_frames<T: Float + Ordered>(
   new_length: Length,
   tolerance: T = 0,
 ) -> List<T> fails FramesProblem {
+  spec frames = input.size / from.layout.size(length)
+  spec is_whole = input.size % from.layout.size(length) == 0
+  spec is_well_formed = is_whole and tolerance >= 0
+  spec scaling = scales.factor<T>(from.scale, length, to.scale, new_length)
+  spec can_move =
+    model.can_hand_over_frames(input, frames, from.layout, length, to.layout, new_length, tolerance)
+  claim succeeds == (is_well_formed and scaling is not none and can_move)
+  claim if succeeds and scaling is some(expected) {
+    model.are_handed_over(
+      input, frames, from.layout, length, result, to.layout, new_length, expected,
+    )
+  }
+
+  // The call's own faults come first, in this order.
+  claim (fails :partial_frame(_)) == not is_whole
+  claim (fails :bad_tolerance) == (is_whole and not (tolerance >= 0))
+  claim never (fails :wrong_output_size(_))
+  claim (fails :bad_scale) == (is_well_formed and scaling is none)
+  claim if fails :refused_frame(refused) {
+    is_first_refused(refused, input, from.layout, length, to.layout, new_length, tolerance)
+  }
+
+  claim never panics
+
   count = count_frames(input, from.layout, length)
   check_tolerance(tolerance) catch _ { fail :bad_tolerance }
   factor = scales.factor<T>(from.scale, length, to.scale, new_length) else fail :bad_scale
@@ -338,11 +367,38 @@ pub fn hand_over_frames_into<T: Float + Ordered>(
   new_length: Length,
   tolerance: T = 0,
 ) fails FramesProblem {
+  spec frames = input.size / from.layout.size(length)
+  spec is_whole = input.size % from.layout.size(length) == 0
+  spec has_room = output.size == frames * to.layout.size(new_length)
+  spec is_well_formed = is_whole and tolerance >= 0 and has_room
+  spec scaling = scales.factor<T>(from.scale, length, to.scale, new_length)
+  spec can_move =
+    model.can_hand_over_frames(input, frames, from.layout, length, to.layout, new_length, tolerance)
+  claim succeeds == (is_well_formed and scaling is not none and can_move)
+  claim if succeeds and scaling is some(expected) {
+    model.are_handed_over(
+      input, frames, from.layout, length, output, to.layout, new_length, expected,
+    )
+  }
+
+  // The call's own faults come first, in this order.
+  claim (fails :partial_frame(_)) == not is_whole
+  claim (fails :bad_tolerance) == (is_whole and not (tolerance >= 0))
+  claim (fails :wrong_output_size(_)) == (is_whole and tolerance >= 0 and not has_room)
+  claim (fails :bad_scale) == (is_well_formed and scaling is none)
+  claim if fails :refused_frame(refused) {
+    is_first_refused(refused, input, from.layout, length, to.layout, new_length, tolerance)
+  }
+
+  claim if fails { identical(output, old output) }
+  claim never allocates
+  claim never panics
+
   count = count_frames(input, from.layout, length)
   check_tolerance(tolerance) catch _ { fail :bad_tolerance }
-  expected = i128(count) * to.layout.size(new_length)
-  if output.size != expected {
-    fail :wrong_output_size(OutputSizes { expected, actual: output.size })
+  result_size = i128(count) * to.layout.size(new_length)
+  if output.size != result_size {
+    fail :wrong_output_size(OutputSizes { expected: result_size, actual: output.size })
   }
 
   factor = scales.factor<T>(from.scale, length, to.scale, new_length) else fail :bad_scale
@@ -524,6 +580,54 @@ spec fn conventions_in(identity: ConventionIdentity) -> [Convention] {
   }
 }
 
+// Whether the spectrum's numbers can't be handed over, and this is why.
+spec fn is_reason<T: Float + Ordered>(
+  reason: Problem,
+  input: [T],
+  from: Layout,
+  length: Length,
+  to: Layout,
+  new_length: Length,
+  tolerance: T,
+) -> Bool {
+  require input.size == from.size(length)
+
+  if model.can_hand_over(input, from, length, to, new_length, tolerance) { return false }
+  if not model.can_convert(input, from, to, length, tolerance) {
+    return reason is :not_mirrored(bin)
+      and model.is_first_unmirrored(input, from, length, bin, tolerance)
+  }
+
+  if model.is_mirrored_at(input, from, length, length / 2, tolerance) {
+    reason is :nyquist_too_small
+  } else {
+    reason is :not_mirrored(bin) and bin == length / 2
+  }
+}
+
+// Whether this is the first frame that can't be handed over, and its reason.
+spec fn is_first_refused<T: Float + Ordered>(
+  refused: RefusedFrame,
+  input: [T],
+  from: Layout,
+  length: Length,
+  to: Layout,
+  new_length: Length,
+  tolerance: T,
+) -> Bool {
+  (refused.number + 1) * from.size(length) <= input.size
+    and model.can_hand_over_frames(input, refused.number, from, length, to, new_length, tolerance)
+    and is_reason(
+      refused.reason,
+      model.frame(input, from, length, refused.number),
+      from,
+      length,
+      to,
+      new_length,
+      tolerance,
+    )
+}
+
 inline fn check_and_convert<T: Float + Ordered>(
   input: [T],
   from: Layout,
@@ -574,7 +678,20 @@ inline fn check_frames<T: Float + Ordered>(
   tolerance: T,
   pace: any Pace,
 ) fails FramesProblem {
+  proved require input.size == count * from.size(), tolerance >= 0
+
+  claim succeeds
+    == model.can_hand_over_frames(input, count, from.layout, from.length, to, new_length, tolerance)
+  claim if fails {
+    fails :refused_frame(refused)
+      and is_first_refused(refused, input, from.layout, from.length, to, new_length, tolerance)
+  }
+
   for number in 0..count {
+    invariant model.can_hand_over_frames(
+      input, number, from.layout, from.length, to, new_length, tolerance,
+    )
+
     frame = input.chunk(number, from.layout.size(from.length))
     {
       check_fold(frame, from, to, tolerance, pace)

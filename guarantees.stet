@@ -110,6 +110,44 @@ pub fn hand_over_both_ways<T: Float + Ordered>(
   (handed, multiplied)
 }
 
+// Hands over one frame by itself, and then the whole spectrogram. Returns what each gave for that
+// frame. A refusal is none.
+pub fn hand_over_frame_both_ways<T: Float + Ordered>(
+  input: [T],
+  index: Size,
+  from: Convention,
+  length: Length,
+  to: Convention,
+  new_length: Length,
+  tolerance: T,
+) -> (List<T>?, List<T>?) {
+  require index < input.size / from.layout.size(length)
+
+  // If the spectrogram is handed over, then so is the frame by itself, and with the same bits.
+  claim result.1 is none or identical(result.0, result.1)
+
+  frame = input.chunk(index, from.layout.size(length))
+  alone = spectrum.hand_over(frame, from, length, to, new_length, tolerance) catch _ { none }
+  all = spectrum.hand_over_frames(input, from, length, to, new_length, tolerance) catch _ {
+    return (alone, none)
+  }
+
+  among_others = all.chunk(index, to.layout.size(new_length))
+  spec given = model.frame(input, from.layout, length, index)
+  spec handed = model.frame(all, to.layout, new_length, index)
+  prove identical(frame, given) and identical(among_others, handed)
+  prove model.can_hand_over(given, from.layout, length, to.layout, new_length, tolerance)
+  prove alone is not none
+  prove alone is some(values) and identical(values[..], handed) by {
+    if alone is some(got)
+        and scales.factor<T>(from.scale, length, to.scale, new_length) is some(factor) {
+      one_hand_over(given, from.layout, length, got, handed, to.layout, new_length, factor)
+    }
+  }
+
+  (alone, copy among_others)
+}
+
 // Whether a float has the same bits as before, or is one of the exceptions at Nyquist.
 spec fn is_restored<T: Float + Ordered>(
   before: T,

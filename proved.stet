@@ -12,6 +12,7 @@ pub fn call_in_f32(
   wanted: Convention,
   length: Length,
   new_length: Length,
+  index: Size,
   tolerance: F32,
   relative_tolerance: F64,
 ) {
@@ -30,6 +31,9 @@ pub fn call_in_f32(
   _ = guarantees.convert_and_back(input, from, to, length, tolerance)
   _ = guarantees.pad_and_trim(input, from, length, new_length, tolerance)
   _ = guarantees.hand_over_both_ways(input, given, length, wanted, new_length, tolerance)
+  _ = guarantees.hand_over_frame_both_ways(
+    input, index, given, length, wanted, new_length, tolerance,
+  )
 }
 
 pub fn call_in_f64(
@@ -41,6 +45,7 @@ pub fn call_in_f64(
   wanted: Convention,
   length: Length,
   new_length: Length,
+  index: Size,
   tolerance: F64,
   relative_tolerance: F64,
 ) {
@@ -59,4 +64,7 @@ pub fn call_in_f64(
   _ = guarantees.convert_and_back(input, from, to, length, tolerance)
   _ = guarantees.pad_and_trim(input, from, length, new_length, tolerance)
   _ = guarantees.hand_over_both_ways(input, given, length, wanted, new_length, tolerance)
+  _ = guarantees.hand_over_frame_both_ways(
+    input, index, given, length, wanted, new_length, tolerance,
+  )
 }

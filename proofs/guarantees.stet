@@ -233,3 +233,24 @@ proof fn same_floats<T: Float + Ordered>(
     slot_is_used(to, new_length, slot)
   }
 }
+
+// A spectrum has just one hand-over, since a layout uses every slot.
+proof fn one_hand_over<T: Float + Ordered>(
+  input: [T],
+  from: Layout,
+  length: Length,
+  first: [T],
+  second: [T],
+  to: Layout,
+  new_length: Length,
+  factor: T,
+) {
+  require model.is_hand_over(input, from, length, first, to, new_length, factor)
+  require model.is_hand_over(input, from, length, second, to, new_length, factor)
+
+  claim every slot in 0..first.size { identical(first[slot], second[slot]) }
+
+  prove every slot in 0..first.size { identical(first[slot], second[slot]) } by {
+    slot_is_used(to, new_length, slot)
+  }
+}

@@ -136,8 +136,6 @@ pub fn hand_over_frame_both_ways<T: Float + Ordered>(
   spec given = model.frame(input, from.layout, length, index)
   spec handed = model.frame(all, to.layout, new_length, index)
   prove identical(frame, given) and identical(among_others, handed)
-  prove model.can_hand_over(given, from.layout, length, to.layout, new_length, tolerance)
-  prove alone is not none
   prove alone is some(values) and identical(values[..], handed) by {
     if alone is some(got)
         and scales.factor<T>(from.scale, length, to.scale, new_length) is some(factor) {

@@ -341,6 +341,8 @@ pub fn hand_over_frames<T: Float + Ordered>(
   factor = scales.factor<T>(from.scale, length, to.scale, new_length) else fail :bad_scale
   (source, target) = (Places(from.layout, length), Places(to.layout, new_length))
   check_frames(input, count, source, to.layout, new_length, tolerance, Threaded {})
+
+  // A size that overflows is one that no list could hold.
   var output = List.filled(count.checked_mul(to.layout.size(new_length)) else out_of_memory(), T(0))
   handing.hand_over_frames(
     input,

@@ -1,7 +1,7 @@
 # spectrum
 Converts frequency spectra among full, centered and half-length layouts, for odd and even lengths. It
 also pads and trims them, works out a routine's layout and scale from a test signal, and hands spectra
-from one routine to another. A spectrum is one flat list of F32s or F64s.
+or whole spectrograms from one routine to another. A spectrum is one flat list of F32s or F64s.
 
 Add it to your project with `stet add PATH/TO/THIS/FOLDER dsp/spectrum`.
 
@@ -69,6 +69,50 @@ constant over √n for `:over_sqrt_n`, or the constant over n for `:over_n`.
 demo/main.stet does the whole job for an unknown routine. Build it with
 `stet build demo/main.stet -o tmp/demo`, and run `tmp/demo`.
 
+## Handing over a whole spectrogram
+`hand_over_frames` takes the same arguments as `hand_over`, but its input is any number of frames, back to
+back. Each is laid out by itself, so a split frame has its own real parts and then its own imaginary ones.
+
+```stet
+import dsp/spectrum { Convention, Layout, Scale }
+
+const sender = Convention { layout: Layout { bins: :half_tucked }, scale: Scale { constant: 2.0 } }
+const receiver = Convention { layout: Layout { bins: :full }, scale: Scale { rule: :over_n } }
+
+fn main() {
+  recording = [20.0, -4.0, -4.0, 4.0, 8.0, 0.0, 4.0, -8.0]  // Two frames of length 4.
+  var frames = spectrum.hand_over_frames(recording, sender, 4, receiver, new_length: 4)
+  Console.print("{frames[8..]}")  // The second is [1, 0, 0.5, -1, 0, 0, 0.5, 1].
+
+  // After this edit the second frame can't be folded, so nothing is written.
+  frames[10] += 1.0
+  var buffer = List.filled(2 * sender.layout.size(4), 0.0)
+  spectrum.hand_over_frames_into(
+    frames,
+    receiver,
+    4,
+    edit buffer,
+    sender,
+    new_length: 4,
+    tolerance: 1e-9,
+  ) catch :refused_frame(frame) {
+    Console.print("{frame.number}: {frame.reason}")  // 1: bin 1 isn't mirrored within the tolerance
+  }
+}
+```
+
+The result is each frame's hand-over, in order and back to back, and no frames give an empty one. Every
+frame is checked before any is written, so unlike a loop, a call that's refused leaves your whole buffer as
+it was. It fails with a `FramesProblem`, which prints as a message, and is the first of these that applies:
+
+| `FramesProblem` | What's wrong |
+|-|-|
+| `:partial_frame(sizes)` | `sizes.input` floats aren't a whole number of frames of `sizes.frame`. |
+| `:bad_tolerance` | The tolerance is negative or NaN, even if there are no frames. |
+| `:wrong_output_size(sizes)` | The buffer has `sizes.actual` floats, and the result has `sizes.expected`, an i128. |
+| `:bad_scale` | `hand_over_factor` refuses the scales, even if there are no frames. |
+| `:refused_frame(frame)` | `frame.number`, counting from 0, is the first that `hand_over` would refuse, and `frame.reason` is the `Problem` that it would give. |
+
 ## Calls
 `length` is always the number of samples in the signal, and not the number of floats.
 
@@ -80,7 +124,9 @@ demo/main.stet does the whole job for an unknown routine. Build it with
 | `resize_into(input, layout, length, edit output, new_length, tolerance = 0)` | `resize`, into your own buffer. |
 | `hand_over(input, from, length, to, new_length, tolerance = 0)` | Returns the same wave's spectrum in another convention, at the new length. |
 | `hand_over_into(input, from, length, edit output, to, new_length, tolerance = 0)` | `hand_over`, into your own buffer. |
-| `hand_over_factor<F32>(from.scale, length, to.scale, new_length)` | Returns the factor that those two multiply by. |
+| `hand_over_frames(input, from, length, to, new_length, tolerance = 0)` | Returns the hand-overs of any number of frames, back to back. |
+| `hand_over_frames_into(input, from, length, edit output, to, new_length, tolerance = 0)` | `hand_over_frames`, into your own buffer. |
+| `hand_over_factor<F32>(from.scale, length, to.scale, new_length)` | Returns the factor that those four multiply by. |
 | `check_mirrored(input, layout, length, tolerance = 0)` | Fails unless the spectrum could be a real signal's. |
 | `test_signal<F32>(length)` | Returns a real signal to give to a routine. |
 | `identify(observed, length, relative_tolerance = 1e-3)` | Reads that routine's output, and returns `:one(match)`, `:several(matches)` or `:unknown`. A match has a `layout` and a `gain`. |
@@ -89,8 +135,9 @@ demo/main.stet does the whole job for an unknown routine. Build it with
 | `layout.size(length)` | The number of floats that a buffer needs. |
 | `layout.slot(length, bin, part)` | Where a bin's `:real` or `:imaginary` part is, if it's stored. |
 
-A call that's refused fails with a `Problem`, which prints as a message. Only a hand-over scales. A relative
-tolerance above 0.5 is a `:bad_tolerance`, so that a silent or negated output never fits.
+A call that's refused fails with a `Problem`, or for a spectrogram a `FramesProblem`, which prints as a
+message. Only a hand-over scales. A relative tolerance above 0.5 is a `:bad_tolerance`, so that a silent or
+negated output never fits.
 
 ## Layouts
 A `Layout` has three fields. `bins` says which bins are stored. Here `r1` and `i1` are the parts of
@@ -136,13 +183,17 @@ as that copy. Buffers that begin on a cache line, as most lists do, are the fast
 multiply, from a few thousand bins up. At length 64 and below, the two are about level, since it works
 out its factor on each call.
 
+`hand_over_frames_into` takes about as long as a loop of `hand_over_into`, and about a fifth less at length
+64. A fold of longer frames takes about a fifth more, since all of them are checked before any is written.
+
 `convert`, `resize` and `hand_over` use several threads for a spectrum of more than about 100,000 to
 200,000 samples, depending on its layout. At a million, that's over twice as fast on four cores.
+`hand_over_frames` does so for each frame that's as large, and takes smaller ones in turn on your thread.
 `STET_CORES=1` turns it off. A program that calls any of them is about 1 MB larger for the threads' runtime.
 The other calls stay on your thread and don't link it, so use the `_into` calls in an audio callback.
 
 To time your machine, build and run bench/main.stet for single calls, bench/handing.stet for hand-overs,
-or bench/audio.stet for an audio program's load.
+bench/frames.stet for spectrograms, or bench/audio.stet for an audio program's load.
 
 ## What's proved, and what's tested
 These are proved for F32 and F64, for every layout and length, through the table of slots, the vector
@@ -167,6 +218,10 @@ loops and the threads. "The same bits" tells -0 from +0, though Stet treats all 
 - **Handing over.** Both forms give the same bits as `convert`, `resize` and multiplying by
   `hand_over_factor`. Given a buffer of the right size, they're refused just when one of those is. They say
   `:bad_scale` only if the factor is all that's wrong.
+- **Spectrograms.** In both forms, each frame gets the same bits as `hand_over` gives it by itself, and the
+  result has nothing else. They're refused just when the call has one of its own faults, or `hand_over`
+  would refuse a frame. The fault that's given is the first in the table's order, and `:refused_frame` has
+  the first such frame's number and `hand_over`'s reason.
 - **The factor** is refused if a constant isn't positive and finite. It's always a finite, normal float, and
   is exactly 1 where that's promised. For constants from 1e-100 to 1e100, it's the formula's, and is
   refused just when that's out of range. Beyond those, its value is only tested.
@@ -176,7 +231,7 @@ loops and the threads. "The same bits" tells -0 from +0, though Stet treats all 
 - **`identify_convention`** names just the layouts and rules that fit that copy at both lengths with some
   constant, so it never gives `:one` when two fit. Each fits with the constant that's given, which is chosen
   as described above. It and `identify` are refused just when the relative tolerance isn't from 0 to 0.5.
-- **Buffers.** When an `_into` call is refused, the output is unchanged. Those three and `check_mirrored`
+- **Buffers.** When an `_into` call is refused, the output is unchanged. Those four and `check_mirrored`
   don't allocate. That's checked in this package's own native builds, and not in your program.
 - **No panics.** None of those calls panics, and nor does `test_signal`, unless memory runs out. So the
   guards that `stet add` counts are still tested as they run, but can't fail. A length that's out of
@@ -191,7 +246,8 @@ a plain loop's result. So these are only tested:
   written from those descriptions, and so are the calls, bit for bit, for every pair of layouts.
 - The machine code agrees too. test/built.sh compares both forms of each call on real vector instructions,
   with and without AVX-512, and on real threads, up to four million bins. Its spectra have zeros,
-  infinities and subnormals, and it spoils real and imaginary parts by the least that's refused.
+  infinities and subnormals, and it spoils real and imaginary parts by the least that's refused. Its
+  spectrograms have up to 10,000 frames.
 - Resizing gives the spectrum of the same wave, sampled at another rate, and a hand-over gives what the
   other routine would make of that wave.
 - `identify` finds every layout from a real transform of `test_signal`, at each length up to 40, and at
@@ -201,3 +257,4 @@ a plain loop's result. So these are only tested:
 - A silent or negated output is unknown.
 - A conversion or a resizing that's refused for any other reason than a fold gives the right `Problem`, and
   a hand-over gives the same one as the separate steps.
+- The sizes in a `FramesProblem` are right, and so are the messages.

@@ -196,65 +196,62 @@ To time your machine, build and run bench/main.stet for single calls, bench/hand
 bench/frames.stet for spectrograms, or bench/audio.stet for an audio program's load.
 
 ## What's proved, and what's tested
-These are proved for F32 and F64, for every layout and length, through the table of slots, the vector
-loops and the threads. "The same bits" tells -0 from +0, though Stet treats all NaNs as one.
+These are proved for F32 and F64, for every layout and length. "The same bits" tells -0 from +0, though
+Stet treats all NaNs as one. The first five assume that the sizes are right and the tolerance is valid.
 - **The numbers.** `convert`, `resize` and their `_into` forms give the same bits as the plain
   definitions in model.stet, which go one number at a time.
-- **Round trips.** A conversion that neither folds nor unfolds is never refused, and converting back
-  restores every bit. So does folding a spectrum that was unfolded, which is allowed if it's mirrored and
-  has no NaN.
-- **Folding.** Given the right sizes and a valid tolerance, a conversion is refused just when it would
-  fold a spectrum that isn't mirrored within the tolerance. `check_mirrored` applies the same test, and
-  `:not_mirrored` from these calls names the lowest bin at fault. If you fold and then unfold, no float
-  has moved by more than the tolerance. Each difference is rounded to your float type before it's compared.
-- **Padding and then trimming** restores every bit, including the highest frequency's, with these
+- **Folding.** A conversion is refused just when it would fold a spectrum that isn't mirrored within the
+  tolerance, and `check_mirrored` applies the same test. When they say `:not_mirrored`, they name the lowest
+  bin at fault. If you fold and then convert back, no float has moved by more than the tolerance. Each
+  difference is rounded to your float type before it's compared.
+- **Round trips.** If a conversion doesn't fold, converting back restores every bit. If the way back is a
+  fold, it may be refused, but never for a spectrum that's mirrored and has no NaN.
+- **Resizing** is refused just when padding a half layout would lose more of Nyquist than the tolerance.
+- **Padding and then trimming** restores every bit, including the highest frequency's, with two
   exceptions at Nyquist:
-  - In `:half`, its imaginary part comes back as +0. Padding is refused unless that's within the tolerance.
-  - In a half layout, a finite value that can't be halved exactly comes back within the tolerance, or
-    padding is refused.
-  - In a whole layout, such a value comes back as `x / 2 + (x - x / 2)`. That this is `x` is only tested,
-    on every F32 whose half underflows and on a sample of F64s.
-- **Resizing** with the right sizes and a valid tolerance is only refused in those two ways.
+  - In `:half`, its imaginary part has to be within the tolerance of zero, and comes back as +0.
+  - A value may be so near zero that it can't be halved exactly. In a half layout it comes back within
+    the tolerance. In a whole one it comes back as `x / 2 + (x - x / 2)`. That this is `x` is only tested, on
+    every such F32 and a sample of F64s.
 - **Handing over.** Both forms give the same bits as `convert`, `resize` and multiplying by
   `hand_over_factor`. Given a buffer of the right size, they're refused just when one of those is. They say
   `:bad_scale` only if the factor is all that's wrong.
 - **Spectrograms.** In both forms, each frame gets the same bits as `hand_over` gives it by itself, and the
-  result has nothing else. They're refused just when the call has one of its own faults, or `hand_over`
-  would refuse a frame. The fault that's given is the first in the table's order, and `:refused_frame` has
-  the first such frame's number and `hand_over`'s reason.
+  result has nothing else. They're refused just when a row of the `FramesProblem` table applies, and give
+  the first that does. `:refused_frame` has the first such frame's number and `hand_over`'s reason.
 - **The factor** is refused if a constant isn't positive and finite. It's always a finite, normal float, and
   is exactly 1 where that's promised. For constants from 1e-100 to 1e100, it's the formula's, and is
   refused just when that's out of range. Beyond those, its value is only tested.
-- **`identify`** names just the layouts that fit its copy of the test signal's spectrum at some positive
-  gain, so it never gives `:one` when two fit. Each fits at the gain that's given with it. That its copy is
-  right is only tested.
-- **`identify_convention`** names just the layouts and rules that fit that copy at both lengths with some
-  constant, so it never gives `:one` when two fit. Each fits with the constant that's given, which is chosen
-  as described above. It and `identify` are refused just when the relative tolerance isn't from 0 to 0.5.
+- **Identifying.** An output *fits* a layout at a gain if, once it's divided by that gain, it matches the
+  package's own copy of the test signal's spectrum. Each float may be off by the relative tolerance times
+  that spectrum's DC.
+  - `identify` names just the layouts that fit at some positive gain, each with such a gain.
+  - `identify_convention` names just the layouts and rules that fit both outputs with one constant, each
+    with the constant that's described above.
+  - Neither says `:one` when two fit. They're refused just when that tolerance isn't from 0 to 0.5.
 - **Buffers.** When an `_into` call is refused, the output is unchanged. Those four and `check_mirrored`
   don't allocate. That's checked in this package's own native builds, and not in your program.
-- **No panics.** None of those calls panics, and nor does `test_signal`, unless memory runs out. So the
-  guards that `stet add` counts are still tested as they run, but can't fail. A length that's out of
-  range, or a bin past it in `layout.slot`, panics in your own code.
+- **No panics.** None of those calls panics, and nor does `test_signal`, unless memory runs out. That
+  rules out the guards in them that `stet add` counts as unproved. A length that isn't from 1 to 2^47, or a
+  bin past it in `layout.slot`, panics in your own code.
 - **Slots.** `layout.slot` gives each number that's stored its own slot in the buffer, and uses them all.
   It only leaves out a half layout's negative frequencies, and a compact or tucked one's imaginary zeros.
 
 The claims are on the calls in spectrum.stet, and the ones about two calls are in guarantees.stet. They
-take `layout.slot` as the meaning of a layout. They're about the source code, and assume that threads give
-a plain loop's result. So these are only tested:
+take `layout.slot` as the meaning of a layout. They cover the source code, including its vector loops and
+how it divides work among threads, and assume that threads give a plain loop's result. These are only tested:
 - `layout.slot` has the orders that are shown under Layouts. It's compared with tests/plain.stet, which is
   written from those descriptions, and so are the calls, bit for bit, for every pair of layouts.
 - The machine code agrees too. test/built.sh compares both forms of each call on real vector instructions,
-  with and without AVX-512, and on real threads, up to four million bins. Its spectra have zeros,
-  infinities and subnormals, and it spoils real and imaginary parts by the least that's refused. Its
-  spectrograms have up to 10,000 frames.
+  with and without AVX-512, and on real threads, up to four million bins and 10,000 frames.
 - Resizing gives the spectrum of the same wave, sampled at another rate, and a hand-over gives what the
   other routine would make of that wave.
-- `identify` finds every layout from a real transform of `test_signal`, at each length up to 40, and at
-  drawn lengths and gains with errors that are just within the tolerance.
-- `identify_convention` finds every layout and rule from real transforms at lengths 15 and 16, and at drawn
-  lengths and constants. It lists no pair twice, and the powers of two that it tries are all that there are.
-- A silent or negated output is unknown.
-- A conversion or a resizing that's refused for any other reason than a fold gives the right `Problem`, and
-  a hand-over gives the same one as the separate steps.
-- The sizes in a `FramesProblem` are right, and so are the messages.
+- The package's copy of the test signal's spectrum is right. From real transforms of `test_signal`, `identify`
+  finds every layout at each length up to 40, and `identify_convention` finds every layout and rule at
+  lengths 15 and 16. Both are also tried at drawn lengths and gains.
+- A single fit is given as `:one`, and nothing is listed twice. A silent or negated output is unknown.
+- `identify_convention` considers every power of two for its constant.
+- A refusal gives the right `Problem`, where that isn't promised above. That includes saying `:not_mirrored`
+  when `convert` or `check_mirrored` finds a spectrum that isn't. A hand-over gives the same `Problem` as the
+  separate steps.
+- The sizes in a `Problem` or a `FramesProblem` are right, and so are the messages.

@@ -186,14 +186,41 @@ out its factor on each call.
 `hand_over_frames_into` takes about as long as a loop of `hand_over_into`, and about a fifth less at length
 64. A fold of longer frames takes about a fifth more, since all of them are checked before any is written.
 
-`convert`, `resize` and `hand_over` use several threads for a spectrum of more than about 100,000 to
-200,000 samples, depending on its layout. At a million, that's over twice as fast on four cores.
-`hand_over_frames` does so for each frame that's as large, and takes smaller ones in turn on your thread.
-`STET_CORES=1` turns it off. A program that calls any of them is about 1 MB larger for the threads' runtime.
-The other calls stay on your thread and don't link it, so use the `_into` calls in an audio callback.
-
 To time your machine, build and run bench/main.stet for single calls, bench/handing.stet for hand-overs,
 bench/frames.stet for spectrograms, or bench/audio.stet for an audio program's load.
+
+### Threads
+`convert`, `resize` and `hand_over` use several threads for a spectrum of more than about 100,000 to
+200,000 samples, depending on its layout. `hand_over_frames` does so for each frame that's as large, and
+takes smaller ones in turn on your thread. A program that calls any of them is about 1 MB larger for the
+threads' runtime. The other calls stay on your thread and don't link it.
+
+**Threads can be slower than one core.** These times are for unfolding, centering, folding, padding and
+handing over at length 2^20, in both float types, on shared four-core AMD machines. Each call's time is
+the median of seven runs.
+
+| When | Time with threads ÷ time without |
+|-|-|
+| Calls back to back, with no other program running | 0.25 to 0.8 |
+| The same, with other programs busy on all four cores | 0.8 to 1.5 |
+| Calls 10 ms apart, with no other program running | 0.4 to 1.6 |
+| A user's own timing | 1.1 to 1.9 |
+
+To turn threads off, run your program with the environment variable `STET_CORES=1`. That limits the whole
+program to one core, so to keep just these calls on your thread, use their `_into` forms. The numbers are
+the same either way. To time the difference, run these in the package's folder, several times over and
+under your usual load:
+
+```sh
+stet build bench/threads.stet -o tmp/threads
+tmp/threads               # With threads. It takes a length, which is 2^20 by default.
+STET_CORES=1 tmp/threads  # Without them.
+```
+
+That makes its calls back to back, which favors threads, so time your own program both ways too.
+
+### In an audio callback
+Use the `_into` calls in an audio callback.
 
 ## What's proved, and what's tested
 These are proved for F32 and F64, for every layout and length. "The same bits" tells -0 from +0, though

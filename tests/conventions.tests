@@ -154,3 +154,16 @@ test "a wrong size or a float that isn't finite is unknown" {
   expect identify_convention(bad, 12, good, 12) == :unknown
   expect identify_convention(good, 12, bad, 12) == :unknown
 }
+
+fn expect_exact_convention<T: Float + Ordered>() {
+  short: List<T> = [7, 0, 3, 0]
+  long: List<T> = [7, 0, 5, -2, 3, 0, 5, 2]
+  expect identify_convention(long, 4, short, 2, 0.0) == :one(plain_convention(full, 1.0))
+  expect identify_convention(long.map(x => x / 4), 4, short.map(x => x / 2), 2, 0.0)
+    == :one(Convention { layout: full, scale: Scale { rule: :over_n } })
+}
+
+test "exact outputs give their convention at a relative tolerance of 0" {
+  expect_exact_convention<F32>()
+  expect_exact_convention<F64>()
+}

@@ -1,5 +1,5 @@
 import random
-import spectrum { Identity, Layout, Match, identify, test_signal }
+import spectrum { Bins, Identity, Layout, Match, Sign, identify, test_signal }
 import ./plain
 import ./samples
 
@@ -114,4 +114,35 @@ test "a relative tolerance above 0.5 is refused" {
   tolerance = each(0.5.nextafter(1.0), 0.51, 1.0, F64.infinity())
   gain = each(0.0, -1.0, 1.0)
   expect identify(output_of(full, 12).map(x => gain * x), 12, tolerance) fails :bad_tolerance
+}
+
+fn expect_exact_fits<T: Float + Ordered>() {
+  exact: List<T> = [7, 0, 5, -2, 3, 0, 5, 2]
+  expect identify(exact, 4, 0.0) == :one(Match { layout: full, gain: 1.0 })
+  expect identify(exact.map(x => 2 * x), 4, 0.0) == :one(Match { layout: full, gain: 2.0 })
+}
+
+test "an exact output fits at a relative tolerance of 0" {
+  expect_exact_fits<F32>()
+  expect_exact_fits<F64>()
+}
+
+test "an exact output that six layouts share gives them all at a relative tolerance of 0" {
+  six = [Bins.full, :centered_nyquist_last, :half].flat_map(bins => {
+    Sign.all.map(sign => Layout { bins, sign })
+  })
+
+  expect layouts_of(identify<F32>([7, 0, 3, 0], 2, 0.0)) == six
+  expect layouts_of(identify<F64>([7, 0, 3, 0], 2, 0.0)) == six
+}
+
+fn expect_no_error_is_allowed<T: Float + Ordered>() {
+  nearly: List<T> = [7, 0, 5, -2, 3, T(1e-20), 5, 2]
+  expect identify(nearly, 4, 0.0) == :unknown
+  expect identify(nearly, 4, 1e-15) == :one(Match { layout: full, gain: 1.0 })
+}
+
+test "a relative tolerance of 0 allows no error" {
+  expect_no_error_is_allowed<F32>()
+  expect_no_error_is_allowed<F64>()
 }

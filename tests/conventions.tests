@@ -3,6 +3,7 @@ import spectrum {
   Convention, ConventionIdentity, Layout, Rule, Scale, identify_convention, test_signal,
 }
 import ./plain
+import ./samples
 
 const full = Layout { bins: :full }
 const halfcomplex = Layout { bins: :half_compact, parts: :split_reversed }
@@ -166,4 +167,18 @@ fn expect_exact_convention<T: Float + Ordered>() {
 test "exact outputs give their convention at a relative tolerance of 0" {
   expect_exact_convention<F32>()
   expect_exact_convention<F64>()
+}
+
+fn expect_exact_is_known<T: Float + Ordered>(layout: Layout, lengths: [Int; 2]) {
+  outputs = lengths.map(length => samples.exact_output<T>(layout, length))
+  for tolerance in samples.relative_tolerances {
+    identity = identify_convention(outputs[0], lengths[0], outputs[1], lengths[1], tolerance)
+    expect conventions_in(identity).has(plain_convention(layout, 1.0))
+  }
+}
+
+test "exact outputs are never unknown, in any layout and at any tolerance" {
+  (layout, lengths) = (each(Layout.all()), [each(1, 2, 4), each(1, 2, 4)])
+  expect_exact_is_known<F32>(layout, lengths)
+  expect_exact_is_known<F64>(layout, lengths)
 }

@@ -146,3 +146,41 @@ test "a relative tolerance of 0 allows no error" {
   expect_no_error_is_allowed<F32>()
   expect_no_error_is_allowed<F64>()
 }
+
+fn expect_exact_is_known<T: Float + Ordered>(layout: Layout, length: Int) {
+  exact = samples.exact_output<T>(layout, length)
+  for tolerance in samples.relative_tolerances {
+    expect layouts_of(identify(exact, length, tolerance)).has(layout)
+  }
+
+  // With no error allowed, just the layouts that give the same numbers fit.
+  twins = Layout.all()
+    .filter(other => samples.exact_output<T>(other, length) == exact)
+    .map(other => Match { layout: other, gain: 1.0 })
+  expected: Identity = if twins is [only] { :one(only) } else { :several(twins) }
+  expect identify(exact, length, 0.0) == expected
+}
+
+test "an exact output is never unknown, in any layout and at any tolerance" {
+  (layout, length) = (each(Layout.all()), each(1, 2, 4))
+  expect_exact_is_known<F32>(layout, length)
+  expect_exact_is_known<F64>(layout, length)
+}
+
+test "the least error in any float of an exact output is too much at a relative tolerance of 0" {
+  (layout, length) = (each(Layout.all()), each(1, 2, 4))
+  exact = samples.exact_output<F64>(layout, length)
+  for slot, value in exact {
+    if length == 1 and value != 0.0 { continue }  // DC alone would only have another gain.
+    for toward in [-10.0, 10.0] {
+      var nearly = copy exact
+      nearly[slot] = value.nextafter(toward)
+      expect identify(nearly, length, 0.0) == :unknown
+    }
+  }
+}
+
+test "at any length, the package's own rounding is within a relative tolerance of 1e-15" {
+  length = each(1..=256)
+  expect layouts_of(identify(output_of(full, length), length, 1e-15)).has(full)
+}

@@ -65,3 +65,14 @@ pub fn awkward_mirrored<T: Float + Ordered>(
 ) -> List<T> {
   plain.convert(awkward<T>(edit rng, length), Layout { bins: :half_compact }, layout, length)
 }
+
+// What an unscaled routine with no rounding makes of the test signal. At these lengths its spectrum
+// is all whole numbers, so the nearest ones undo the plain transform's rounding.
+pub fn exact_output<T: Float + Ordered>(layout: Layout, length: Int) -> List<T> {
+  require length is 1 | 2 | 4
+
+  plain.store(plain.transform(spectrum.test_signal<F64>(length)), layout).map(x => T(x.round()))
+}
+
+// The relative tolerances that are allowed, from the least to the most, and around F64's rounding.
+pub const relative_tolerances = [-0.0, 0.0, 5e-324, 1e-17, 1e-16, 1e-15, 1e-3, 0.5]

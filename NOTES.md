@@ -18,6 +18,8 @@ There are none.
 9. Each frame of a spectrogram gets exactly the bits that handing it over by itself would give, whatever
    its neighbors hold.
 10. If any frame would be refused by itself, the whole spectrogram is refused.
+11. At lengths 1, 2 and 4, an unscaled routine's exact output is never unknown, in any layout and at any
+    allowed relative tolerance.
 
 ## Other rules
 - The tolerance is absolute, and applies to each real and each imaginary part by itself, so it's the
@@ -51,5 +53,7 @@ There are none.
 - `identify` accepts any positive gain. It reports DC's if that fits, and otherwise another that does.
 - Identifying a convention lists each layout and rule that fit once. The constant is the power of two
   nearest 1 that fits, or else the first output's DC's if that fits, or else another that does.
+- Each float is divided by the gain in F64, and rounded, before it's compared with the test signal's
+  spectrum. So at a relative tolerance of 0, it's that quotient that has to be exact.
 - Both ways of identifying refuse a relative tolerance above 0.5, as a bad tolerance.
 - An output of the wrong size is `:unknown`, and so is one that's silent or negated.

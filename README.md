@@ -136,8 +136,12 @@ it was. It fails with a `FramesProblem`, which prints as a message, and is the f
 | `layout.slot(length, bin, part)` | Where a bin's `:real` or `:imaginary` part is, if it's stored. |
 
 A call that's refused fails with a `Problem`, or for a spectrogram a `FramesProblem`, which prints as a
-message. Only a hand-over scales. A relative tolerance above 0.5 is a `:bad_tolerance`, so that a silent or
-negated output never fits.
+message. Only a hand-over scales.
+
+A relative tolerance above 0.5 is a `:bad_tolerance`, so that a silent or negated output never fits. One of 0
+allows no error. At lengths 1, 2 and 4 the test signal's spectrum is all whole numbers, so an unscaled
+routine's exact output fits even then. At other lengths no output can be exact, so they need a relative
+tolerance above 0, with room for your routine's rounding and the package's own, which is below 1e-15.
 
 ## Layouts
 A `Layout` has three fields. `bins` says which bins are stored. Here `r1` and `i1` are the parts of
@@ -276,6 +280,8 @@ how it divides work among threads, and assume that threads give a plain loop's r
 - The package's copy of the test signal's spectrum is right. From real transforms of `test_signal`, `identify`
   finds every layout at each length up to 40, and `identify_convention` finds every layout and rule at
   lengths 15 and 16. Both are also tried at drawn lengths and gains.
+- An unscaled routine's exact output is never unknown. Both calls are tried on every layout at lengths 1, 2
+  and 4, in both float types, at relative tolerances from 0 to 0.5.
 - A single fit is given as `:one`, and nothing is listed twice. A silent or negated output is unknown.
 - `identify_convention` considers every power of two for its constant.
 - A refusal gives the right `Problem`, where that isn't promised above. That includes saying `:not_mirrored`

@@ -35,7 +35,7 @@ pub fn test_signal<T: Float + Ordered>(length: Length) -> List<T> {
 
 const known_layout = Layout { bins: :half }
 
-// The test signal's spectrum, in `known_layout`.
+// The test signal's spectrum, in `known_layout`. It's exact at lengths 1, 2 and 4.
 fn known_spectrum(length: Length) -> List<F64> {
   claim result.size == known_layout.size(length)
   claim never panics
@@ -44,14 +44,26 @@ fn known_spectrum(length: Length) -> List<F64> {
   for impulse in impulses(length) {
     var phase = 0  // This is bin * time % length, whose product could overflow.
     for bin in 0..=length / 2 {
-      angle = -tau * F64(phase) / F64(length)
-      spectrum[2 * bin] += impulse.height * angle.cos()
-      spectrum[2 * bin + 1] += impulse.height * angle.sin()
+      (cos, sin) = rotation(phase, length)
+      spectrum[2 * bin] += impulse.height * cos
+      spectrum[2 * bin + 1] += impulse.height * sin
       phase = (phase + impulse.time) % length
     }
   }
 
   spectrum
+}
+
+// The cosine and sine of `phase / length` of a clockwise turn. Quarter turns are written out, since
+// a rounded angle would leave about 1e-16 in place of a zero.
+fn rotation(phase: Size, length: Length) -> (F64, F64) {
+  if phase == 0 { return (1.0, 0.0) }
+  if 4 * phase == length { return (0.0, -1.0) }
+  if 2 * phase == length { return (-1.0, 0.0) }
+  if 4 * phase == 3 * length { return (0.0, 1.0) }
+
+  angle = -tau * F64(phase) / F64(length)
+  (angle.cos(), angle.sin())
 }
 
 // How many times larger DC is than the known spectrum's, if `observed` has this layout.

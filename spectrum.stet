@@ -486,7 +486,8 @@ pub fn test_signal<T: Float + Ordered>(length: Length) -> List<T> {
 
 // Finds the layout of a routine, from the spectrum that it gave for `test_signal(length)`. The
 // routine may scale its output by any positive gain. `relative_tolerance` is the error that's
-// allowed in each float, as a fraction of the largest. It can be up to 0.5.
+// allowed in each float, as a fraction of the largest. It can be up to 0.5, and needs to be above 0
+// unless the length is 1, 2 or 4, since no other's output can be exact.
 pub fn identify<T: Float + Ordered>(
   observed: [T],
   length: Length,

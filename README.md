@@ -65,6 +65,10 @@ constant over √n for `:over_sqrt_n`, or the constant over n for `:over_n`.
   constant is the power of two nearest 1 that fits. If none does, it's the one that the first output's DC
   gives, or failing that, any that fits. Use an odd and an even length, such as 15 and 16. Lengths as close
   as 1,000 and 1,001 fit all three rules at the default tolerance.
+- **The constant is only known to about the relative tolerance,** which is 0.1% by default, and one that's
+  so near a power of two is reported as that power, with no warning. A routine that multiplies by 32,767
+  is given 32,768. One that multiplies by 1,023 is given 1,024, so every hand-over from it is 0.1% too
+  quiet. A smaller relative tolerance, such as 1e-5, tells these apart.
 
 demo/main.stet does the whole job for an unknown routine. Build it with
 `stet build demo/main.stet -o tmp/demo`, and run `tmp/demo`.

@@ -529,7 +529,8 @@ pub fn identify<T: Float + Ordered>(
 // `identify`.
 //
 // The constant that's given is the power of two nearest 1 that fits. If none does, it's the one
-// that the first output's DC gives, or if that doesn't fit either, another that does.
+// that the first output's DC gives, or if that doesn't fit either, another that does. So it's only
+// known to about the relative tolerance: telling 32,767 from 32,768 takes one such as 1e-5.
 pub fn identify_convention<T: Float + Ordered>(
   first: [T],
   first_length: Length,

@@ -42,6 +42,16 @@ test "an ordinary routine's constant is exactly what it should be, despite F32's
   expect identified<F32>(routine, 15, 16) == :one(routine)
 }
 
+test "a constant near a power of two is given as that power, until the tolerance is smaller" {
+  (constant, power) = each((32_767.0, 32_768.0), (1023.0, 1024.0))
+  routine = plain_convention(full, constant)
+  expect identified<F32>(routine, 15, 16) == :one(plain_convention(full, power))
+  expect identified<F32>(routine, 15, 16, 1e-5) is :one(found)
+    and found.layout == full
+    and found.scale.rule is :plain
+    and (found.scale.constant / constant - 1.0).abs() <= 1e-6
+}
+
 test "a constant that isn't a power of two is read from the first output's DC" {
   expect identified<F32>(plain_convention(halfcomplex, 0.3), 15, 16) is :one(found)
     and found.layout == halfcomplex

@@ -37,8 +37,8 @@ const receiver = Convention { layout: Layout { bins: :full }, scale: Scale { rul
 // `transform` is someone else's routine, which here turns out to be tucked, with a gain of 2.
 fn main() {
   short = transform(spectrum.test_signal<F32>(15))
-  long = transform(spectrum.test_signal<F32>(16))
-  :one(sender) = spectrum.identify_convention(short, 15, long, 16) else {
+  long = transform(spectrum.test_signal<F32>(256))
+  :one(sender) = spectrum.identify_convention(short, 15, long, 256) else {
     Log.line("no convention fits, or several do")
     return
   }
@@ -63,8 +63,12 @@ constant over √n for `:over_sqrt_n`, or the constant over n for `:over_n`.
   if a constant isn't positive and finite, or the factor is infinite or below the smallest normal float.
 - **`identify_convention`** lists each layout and rule for which one constant fits both outputs. That
   constant is the power of two nearest 1 that fits. If none does, it's the one that the first output's DC
-  gives, or failing that, any that fits. Use an odd and an even length, such as 15 and 16. Lengths as close
-  as 1,000 and 1,001 fit all three rules at the default tolerance.
+  gives, or failing that, any that fits.
+- **A convention is only checked at the two lengths that you give,** so use an odd and an even length that
+  are far apart, such as 15 and 256. At close ones, a scale that follows none of the three rules can pass
+  for one. A routine that divides by n - 1 is unknown at 15 and 256, but at 31 and 32 it's `:over_n` with a
+  constant of 1.032, which is 3% off at long lengths. Lengths as close as 1,000 and 1,001 fit all three
+  rules at the default tolerance.
 - **The constant is only known to about the relative tolerance,** which is 0.1% by default, and one that's
   so near a power of two is reported as that power, with no warning. A routine that multiplies by 32,767
   is given 32,768. One that multiplies by 1,023 is given 1,024, so every hand-over from it is 0.1% too
@@ -283,7 +287,7 @@ how it divides work among threads, and assume that threads give a plain loop's r
   other routine would make of that wave.
 - The package's copy of the test signal's spectrum is right. From real transforms of `test_signal`, `identify`
   finds every layout at each length up to 40, and `identify_convention` finds every layout and rule at
-  lengths 15 and 16. Both are also tried at drawn lengths and gains.
+  lengths 15 and 16, and at 15 and 256. Both are also tried at drawn lengths and gains.
 - An unscaled routine's exact output is never unknown. Both calls are tried on every layout at lengths 1, 2
   and 4, in both float types, at relative tolerances from 0 to 0.5.
 - A single fit is given as `:one`, and nothing is listed twice. A silent or negated output is unknown.

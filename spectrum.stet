@@ -526,7 +526,8 @@ pub fn identify<T: Float + Ordered>(
 
 // Finds the convention of a routine, from the spectra that it gave for `test_signal` at two
 // lengths. A layout and a rule fit if one constant gives gains at which both outputs fit, as in
-// `identify`.
+// `identify`. No other length is checked, so give an odd and an even one that are far apart, such
+// as 15 and 256.
 //
 // The constant that's given is the power of two nearest 1 that fits. If none does, it's the one
 // that the first output's DC gives, or if that doesn't fit either, another that does. So it's only

@@ -1,3 +1,4 @@
+import arrays
 import random
 import spectrum {
   Convention, ConventionIdentity, Layout, Rule, Scale, identify_convention, test_signal,
@@ -39,7 +40,7 @@ fn plain_convention(layout: Layout, constant: F64) -> Convention {
 test "an ordinary routine's constant is exactly what it should be, despite F32's rounding" {
   scale = Scale { constant: each(1.0, 2.0, 0.5), rule: each(Rule.all) }
   routine = Convention { layout: each(Layout.all()), scale }
-  expect identified<F32>(routine, 15, 16) == :one(routine)
+  expect identified<F32>(routine, 15, each(16, 256)) == :one(routine)
 }
 
 test "a constant near a power of two is given as that power, until the tolerance is smaller" {
@@ -84,6 +85,17 @@ test "lengths that are close or equal can't tell the rules apart" {
   all = conventions_in(identified<F64>(Convention { layout: full }, 1000, each(1000, 1001)))
   expect all.map(found => (found.layout, found.scale.rule)) == Rule.all.map(rule => (full, rule))
   expect all[0].scale.constant == 1.0
+}
+
+test "a routine that divides by n - 1 passes for over n at close lengths, but not at far ones" {
+  [at_15, at_31, at_32, at_256] =
+    arrays.map([15, 31, 32, 256], length => { output_of<F64>(full, length, 1.0 / F64(length - 1)) })
+
+  expect identify_convention(at_15, 15, at_256, 256) == :unknown
+  expect identify_convention(at_31, 31, at_32, 32) is :one(found)
+    and found.layout == full
+    and found.scale.rule is :over_n
+    and 1.03 < found.scale.constant < 1.035
 }
 
 test "each layout and rule is listed once" {

@@ -232,7 +232,33 @@ STET_CORES=1 tmp/threads  # Without them.
 That makes its calls back to back, which favors threads, so time your own program both ways too.
 
 ### In an audio callback
-Use the `_into` calls in an audio callback.
+Use the `_into` calls, **with two separate buffers.** They don't work in place. If you pass one `List` as
+both the input and the output, Stet first copies it in your code. You get the right numbers and no warning,
+but your callback allocates.
+
+To check that it never does, begin it with `claim never allocates`, and run `stet prove`. That fails if the
+callback or anything that it calls may allocate. `stet check` and `stet build` don't check the claim. Put it
+on your outermost callback, since it doesn't cover a copy that a caller makes to pass one list twice.
+
+```stet
+import dsp/spectrum { Layout }
+
+const full = Layout { bins: :full }
+const centered = Layout { bins: :centered }
+
+fn on_audio(input: List<F32>, edit output: List<F32>) {
+  claim never allocates
+
+  spectrum.convert_into(input, full, edit output, centered, length: 256)
+}
+
+fn main() {
+  // Both buffers are made before the audio starts.
+  input = List.filled(full.size(256), F32(0))
+  var output = List.filled(centered.size(256), F32(0))
+  on_audio(input, edit output)
+}
+```
 
 ## What's proved, and what's tested
 These are proved for F32 and F64, for every layout and length. "The same bits" tells -0 from +0, though
@@ -269,7 +295,8 @@ Stet treats all NaNs as one. The first five assume that the sizes are right and 
     with the constant that's described above.
   - Neither says `:one` when two fit. They're refused just when that tolerance isn't from 0 to 0.5.
 - **Buffers.** When an `_into` call is refused, the output is unchanged. Those four and `check_mirrored`
-  don't allocate. That's checked in this package's own native builds, and not in your program.
+  don't allocate. That's checked in this package's own native builds, and not in your program. To
+  check that too, see "In an audio callback".
 - **No panics.** None of those calls panics, and nor does `test_signal`, unless memory runs out. That
   rules out the guards in them that `stet add` counts as unproved. A length that isn't from 1 to 2^47, or a
   bin past it in `layout.slot`, panics in your own code.
@@ -295,4 +322,6 @@ how it divides work among threads, and assume that threads give a plain loop's r
 - A refusal gives the right `Problem`, where that isn't promised above. That includes saying `:not_mirrored`
   when `convert` or `check_mirrored` finds a spectrum that isn't. A hand-over gives the same `Problem` as the
   separate steps.
+- Your own `claim never allocates` holds around `convert_into` with two buffers, and catches one list that's
+  passed as both. test/callback.sh tries that from another project.
 - The sizes in a `Problem` or a `FramesProblem` are right, and so are the messages.

@@ -121,7 +121,8 @@ pub fn convert<T: Float + Ordered>(
 }
 
 // Like `convert`, but fills a buffer of `to.size(length)` floats. It doesn't allocate, or use other
-// threads.
+// threads. In every `_into` call, keep the buffer apart from the input: a list that's passed as
+// both is first copied by the caller, which does allocate.
 pub fn convert_into<T: Float + Ordered>(
   input: [T],
   from: Layout,

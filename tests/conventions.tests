@@ -1,4 +1,3 @@
-import arrays
 import random
 import spectrum {
   Convention, ConventionIdentity, Layout, Rule, Scale, identify_convention, test_signal,
@@ -87,12 +86,11 @@ test "lengths that are close or equal can't tell the rules apart" {
   expect all[0].scale.constant == 1.0
 }
 
-test "a routine that divides by n - 1 passes for over n at close lengths, but not at far ones" {
-  [at_15, at_31, at_32, at_256] =
-    arrays.map([15, 31, 32, 256], length => { output_of<F64>(full, length, 1.0 / F64(length - 1)) })
+fn over_n_minus_1(length: Int) -> List<F64> { output_of<F64>(full, length, 1.0 / F64(length - 1)) }
 
-  expect identify_convention(at_15, 15, at_256, 256) == :unknown
-  expect identify_convention(at_31, 31, at_32, 32) is :one(found)
+test "a routine that divides by n - 1 passes for over n at close lengths, but not at far ones" {
+  expect identify_convention(over_n_minus_1(15), 15, over_n_minus_1(256), 256) == :unknown
+  expect identify_convention(over_n_minus_1(31), 31, over_n_minus_1(32), 32) is :one(found)
     and found.layout == full
     and found.scale.rule is :over_n
     and 1.03 < found.scale.constant < 1.035

@@ -220,7 +220,7 @@ the median of seven runs.
 
 To turn threads off, run your program with the environment variable `STET_CORES=1`. That limits the whole
 program to one core, so to keep just these calls on your thread, use their `_into` forms. The numbers are
-the same either way. To time the difference, run these in the package's folder, several times over and
+the same either way. To time the difference, run these in this repository, several times over and
 under your usual load:
 
 ```sh

@@ -40,6 +40,17 @@ test "changing the sign is right for a complex signal too" {
   expect convert(negative, full, Layout { bins: :full, sign: :positive }, 4) == positive
 }
 
+fn expect_one_side_is_kept<T: Float + Ordered>() {
+  uneven: List<T> = [1, 0, 2, 3, 2.25, -3.25]
+  expect convert(uneven, full, tucked, 3, 0.25) == [1, 3, 2]
+  expect convert(uneven, full, Layout { ..tucked, sign: :positive }, 3, 0.25) == [1, -3.25, 2.25]
+}
+
+test "a fold keeps one side, and the wanted sign decides which" {
+  expect_one_side_is_kept<F32>()
+  expect_one_side_is_kept<F64>()
+}
+
 test "every pair of layouts agrees with the plain version, in F32" {
   agrees_with_plain<F32>(each(Layout.all()), each(samples.lengths))
 }

@@ -30,6 +30,39 @@ test "a spectrum is trimmed, and changes its sign" {
   expect hand_over(input, from, 9, to, 6) == [18, 2, -4, 6, -8, 20]
 }
 
+fn expect_half_is_trimmed<T: Float + Ordered>(new_length: Int, expected: [T]) {
+  input: List<T> = [1, 0.5, 2, 3, 4, 0.25]
+  routine = Convention { layout: half, scale: Scale { rule: :over_n } }
+  expect spectrum.resize(input, half, 4, new_length) == expected
+  expect hand_over(input, routine, 4, routine, new_length) == expected
+}
+
+test ":half keeps DC's imaginary part, and keeps Nyquist's only at the same length" {
+  (new_length, expected): (Int, List<F32>) =
+    each((4, [1, 0.5, 2, 3, 4, 0.25]), (3, [1, 0.5, 2, 3]), (2, [1, 0.5, 4, 0]))
+  expect_half_is_trimmed<F32>(new_length, expected)
+  expect_half_is_trimmed<F64>(new_length, expected.map(x => F64(x)))
+}
+
+fn expect_complex_is_padded<T: Float + Ordered>() {
+  scale = Scale { rule: :over_n }
+  to = Convention { layout: Layout { bins: :centered, parts: :split, sign: :positive }, scale }
+  expect hand_over<T>([1, 2, 3, 4, 5, 6, 7, 8], Convention { layout: full, scale }, 4, to, 5)
+    == [2.5, 3, 1, 7, 2.5, 3, 4, 2, 8, 3]
+}
+
+test "a complex signal's spectrum is padded, and changes its sign" {
+  expect_complex_is_padded<F32>()
+  expect_complex_is_padded<F64>()
+}
+
+test "trimming comes before the factor, so it can overflow" {
+  (huge, routine) = (1.0.ldexp(127), unscaled(half))
+  expect hand_over<F32>([0, 0, F32(huge), 0, 0, 0], routine, 4, routine, 2)
+    == [0, 0, F32.infinity(), 0]
+  expect hand_over<F64>([0, 0, huge, 0, 0, 0], routine, 4, routine, 2) == [0, 0, huge, 0]
+}
+
 test "a fold checks the bins that trimming drops, in the input's units" {
   input = [10.0, 0.0, -2.0, 2.0, -2.0, 0.0, -2.0, -1.5]
   to = Convention { layout: half, scale: Scale { constant: 0.5 } }

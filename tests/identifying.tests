@@ -18,6 +18,19 @@ fn layouts_of(identity: Identity) -> List<Layout> {
   }
 }
 
+fn expect_test_signals<T: Float + Ordered>() {
+  expect test_signal<T>(1) == [7]
+  expect test_signal<T>(2) == [5, 2]
+  expect test_signal<T>(4) == [5, 2, 0, 0]
+  expect test_signal<T>(5) == [4, 2, 1, 0, 0]
+  expect test_signal<T>(10) == [4, 2, 0, 0, 1, 0, 0, 0, 0, 0]
+}
+
+test "the test signal is three impulses, which add up where they coincide" {
+  expect_test_signals<F32>()
+  expect_test_signals<F64>()
+}
+
 test "a layout is only confused with those that store every real signal the same way" {
   length = each(1..=40)
   transformed = plain.transform(test_signal<F64>(length))

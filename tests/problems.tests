@@ -1,7 +1,12 @@
 // The claims say when a call is refused. These say what the caller is then told.
-import spectrum { FramesProblem, InputSizes, Layout, OutputSizes, Problem, RefusedFrame, Sizes }
+import spectrum {
+  Convention, FramesProblem, InputSizes, Layout, OutputSizes, Problem, RefusedFrame, Scale, Sizes,
+}
+import ./samples
 
 const full = Layout { bins: :full }
+const half = Layout { bins: :half }
+const tucked = Layout { bins: :half_tucked }
 
 test "every call refuses a bad tolerance, even if it wouldn't use it" {
   (input, tolerance) = ([1.0, 0.0], each(-5e-324, -F64.infinity(), F64.nan()))
@@ -22,6 +27,52 @@ test "every call says what size its input should have" {
     and told == sizes
   expect spectrum.resize_into(input, full, 2, edit output, 2) fails :wrong_input_size(told)
     and told == sizes
+}
+
+// This full spectrum's bin 1 is mirrored at a tolerance of 0.25, and no less.
+fn expect_order_of_faults<T: Float + Ordered>() {
+  input: List<T> = [1, 0, 2, 3, 2.25, -3.25]
+  from = Convention { layout: full }
+  to = Convention { layout: tucked, scale: Scale { constant: 0.0 } }
+  var output = [T(7); 4]
+  too_long = Problem.wrong_output_size(Sizes { expected: 3, actual: 4 })
+  expect spectrum.convert_into(input, full, edit output, tucked, 3) fails told and told == too_long
+  expect spectrum.hand_over_into(input, from, 3, edit output, to, 3) fails :not_mirrored(1)
+  expect spectrum.hand_over_into(input, from, 3, edit output, to, 3, 0.25) fails told
+    and told == too_long
+  expect spectrum.hand_over_into(input, from, 3, edit output[..3], to, 3, 0.25) fails :bad_scale
+
+  expect spectrum.convert_into(input, full, edit output, tucked, 3, -1) fails :bad_tolerance
+  expect spectrum.hand_over_into(input, from, 3, edit output, to, 3, -1) fails :bad_tolerance
+
+  too_short = Problem.wrong_input_size(Sizes { expected: 6, actual: 5 })
+  expect spectrum.convert_into(input[..5], full, edit output, tucked, 3, -1) fails told
+    and told == too_short
+  expect spectrum.hand_over_into(input[..5], from, 3, edit output, to, 3, -1) fails told
+    and told == too_short
+  expect output == [T(7); 4]
+}
+
+test "a buffer's size comes before a fold when converting, and after it when handing over" {
+  expect_order_of_faults<F32>()
+  expect_order_of_faults<F64>()
+}
+
+fn expect_order_of_padding_faults<T: Float + Ordered>() {
+  tiny = samples.smallest<T>()
+  input: List<T> = [1, 0, tiny, 0.25]
+  expect spectrum.resize(input, half, 2, 4) fails :not_mirrored(1)
+  expect spectrum.resize([1, 0, tiny, 0], half, 2, 4) fails :nyquist_too_small
+
+  routine = Convention { layout: half }
+  var output = [T(7); 7]
+  expect spectrum.hand_over_into(input, routine, 2, edit output, routine, 4) fails told
+    and told == :wrong_output_size(Sizes { expected: 6, actual: 7 })
+}
+
+test "padding checks the buffer's size, then Nyquist's imaginary part, and then its real part" {
+  expect_order_of_padding_faults<F32>()
+  expect_order_of_padding_faults<F64>()
 }
 
 test "a problem prints as a message" {

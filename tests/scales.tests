@@ -2,6 +2,12 @@ import random
 import spectrum { Length, Rule, Scale, hand_over_factor }
 import ./plain
 
+test "a gain is the constant over what the rule divides by" {
+  expect Scale { constant: 6.0 }.gain(4) == 6.0
+  expect Scale { constant: 6.0, rule: :over_sqrt_n }.gain(4) == 3.0
+  expect Scale { constant: 6.0, rule: :over_n }.gain(4) == 1.5
+}
+
 test "a few factors are as worked out by hand" {
   expect hand_over_factor<F64>(Scale { constant: 2.0 }, 4, Scale { rule: :over_n }, 4) == 0.125
   expect hand_over_factor<F64>(Scale { constant: 2.0 }, 4, Scale {}, 8) == 1.0

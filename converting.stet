@@ -113,8 +113,9 @@ inline fn convert_side<T: Float + Ordered>(
 
   // Nyquist is its own mirror, so it's never conjugated, and it's filled with the positive side.
   if from.is_odd() or not writes_negative {
-    (real, imaginary) = from.end(reads_negative).get(input)
-    to.end(writes_negative).set(edit output, real, signed(imaginary, change.negate & from.is_odd()))
+    (real, imaginary) = from.highest_bin(reads_negative).get(input)
+    to.highest_bin(writes_negative)
+      .set(edit output, real, signed(imaginary, change.negate & from.is_odd()))
   }
 
   if from.highest() > 1 {

@@ -112,9 +112,9 @@ inline fn multiply_up_to<T: Float + Ordered>(
 
   (real, imaginary) = places.dc().get(values)
   places.dc().set(edit values, real * factor, imaginary * factor)
-  runs.multiply(edit values, places.run(false).end(highest, is_last: false), factor, pace)
+  runs.multiply(edit values, places.run(false).portion(highest, is_last: false), factor, pace)
   if not places.layout.is_half() {
-    runs.multiply(edit values, places.run(true).end(highest, is_last: true), factor, pace)
+    runs.multiply(edit values, places.run(true).portion(highest, is_last: true), factor, pace)
   }
 }
 
@@ -192,9 +192,9 @@ inline fn convert_shared<T: Float + Ordered>(
   // A run of negative frequencies has its lowest at the end.
   runs.transfer(
     input,
-    from.run(reads_negative).end(count, is_last: reads_negative),
+    from.run(reads_negative).portion(count, is_last: reads_negative),
     edit output,
-    to.run(is_negative).end(count, is_last: is_negative),
+    to.run(is_negative).portion(count, is_last: is_negative),
     Change {
       reverse: reads_negative != is_negative,
       negate: reads_mirror and from.layout.is_half(),
@@ -226,8 +226,11 @@ inline fn clear_from<T: Float + Ordered>(
     }
   }
 
-  runs.clear(edit output, to.run(is_negative).end(to.highest() - lowest, is_last: not is_negative))
-  to.end(is_negative).set(edit output, T(0), T(0))
+  runs.clear(
+    edit output,
+    to.run(is_negative).portion(to.highest() - lowest, is_last: not is_negative),
+  )
+  to.highest_bin(is_negative).set(edit output, T(0), T(0))
 }
 
 proof fn one_changes_nothing<T: Float + Ordered>(x: T) {

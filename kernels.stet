@@ -5,9 +5,9 @@
 // Each loop works a row at a time, and only a slice that's shorter than a row needs scalar code.
 //
 // A store that crosses from one cache line to the next takes twice as long. A list usually begins
-// on a cache line, so each loop is told the `slot` at which its output begins in that list, and
-// keeps its rows in step with it. A wrong `slot` only costs time. Just its low bits matter, so a
-// sum that gives one may wrap.
+// on a cache line, so each loop takes an `alignment_hint`, which is the index at which its output
+// begins in that list, and keeps its rows in step with it. A wrong hint only costs time. Just its
+// low bits matter, so a sum that gives one may wrap.
 
 import ./model { is_within }
 
@@ -85,7 +85,12 @@ pub spec fn mirrors_pairs<T: Float + Ordered>(a: [T], b: [T], tolerance: T) -> B
   }
 }
 
-pub simd fn copy_line<T: Float + Ordered>(from: [T], edit to: [T], slot: Int, change: Change) {
+pub simd fn copy_line<T: Float + Ordered>(
+  from: [T],
+  edit to: [T],
+  alignment_hint: Int,
+  change: Change,
+) {
   require from.size == to.size
 
   claim every i in 0..to.size { identical(to[i], line_item(from, i, change)) }
@@ -100,7 +105,7 @@ pub simd fn copy_line<T: Float + Ordered>(from: [T], edit to: [T], slot: Int, ch
   }
 
   specialize(change, fixed => {
-    write_rows(edit to, slot, 1, at => {
+    write_rows(edit to, alignment_hint, 1, at => {
       invariant every i in 0..min(at, size) { identical(to[i], line_item(from, i, change)) }
 
       changed(load(from, position(at, lanes, size, fixed.reverse)), fixed)
@@ -108,7 +113,12 @@ pub simd fn copy_line<T: Float + Ordered>(from: [T], edit to: [T], slot: Int, ch
   })
 }
 
-pub simd fn copy_pairs<T: Float + Ordered>(from: [T], edit to: [T], slot: Int, change: Change) {
+pub simd fn copy_pairs<T: Float + Ordered>(
+  from: [T],
+  edit to: [T],
+  alignment_hint: Int,
+  change: Change,
+) {
   require from.size == to.size, to.size % 2 == 0
 
   claim every i in 0..to.size { identical(to[i], pairs_item(from, i, change)) }
@@ -125,7 +135,7 @@ pub simd fn copy_pairs<T: Float + Ordered>(from: [T], edit to: [T], slot: Int, c
   }
 
   specialize(change, fixed => {
-    write_rows(edit to, slot, 2, at => {
+    write_rows(edit to, alignment_hint, 2, at => {
       invariant at % 2 == 0
       invariant every i in 0..min(at, size) { identical(to[i], pairs_item(from, i, change)) }
 
@@ -138,7 +148,7 @@ pub simd fn interleave<T: Float + Ordered>(
   reals: [T],
   imaginaries: [T],
   edit pairs: [T],
-  slot: Int,
+  alignment_hint: Int,
   reverse_reals: Bool,
   imaginary_change: Change,
 ) {
@@ -161,7 +171,7 @@ pub simd fn interleave<T: Float + Ordered>(
   }
 
   specialize_flag(reverse_reals, reverse => specialize(imaginary_change, fixed => {
-    each_row(size, slot >> 1, 1, at => {
+    each_row(size, alignment_hint >> 1, 1, at => {
       invariant every i in 0..2 * min(at, size) {
         identical(pairs[i], interleaved_item(reals, imaginaries, i, changes))
       }
@@ -192,7 +202,7 @@ pub simd fn interleave<T: Float + Ordered>(
 pub simd fn extract<T: Float + Ordered, offset>(
   pairs: [T],
   edit line: [T],
-  slot: Int,
+  alignment_hint: Int,
   change: Change,
 ) {
   require pairs.size == 2 * line.size, offset <= 1
@@ -209,7 +219,7 @@ pub simd fn extract<T: Float + Ordered, offset>(
   }
 
   specialize(change, fixed => {
-    write_rows(edit line, slot, 1, at => {
+    write_rows(edit line, alignment_hint, 1, at => {
       invariant every i in 0..min(at, size) {
         identical(line[i], extracted_item(pairs, offset, i, change))
       }
@@ -227,17 +237,17 @@ pub simd fn extract<T: Float + Ordered, offset>(
   })
 }
 
-pub simd fn clear<T: Float + Ordered>(edit values: [T], slot: Int) {
+pub simd fn clear<T: Float + Ordered>(edit values: [T], alignment_hint: Int) {
   claim every i in 0..values.size { identical(values[i], T(0)) }
 
   if values.size < lanes {
     values.fill(0)
   } else {
-    write_rows(edit values, slot, 1, _ => [T(0); lanes])
+    write_rows(edit values, alignment_hint, 1, _ => [T(0); lanes])
   }
 }
 
-pub simd fn multiply<T: Float + Ordered>(edit values: [T], slot: Int, factor: T) {
+pub simd fn multiply<T: Float + Ordered>(edit values: [T], alignment_hint: Int, factor: T) {
   claim every i in 0..values.size { identical(values[i], (old values)[i] * factor) }
 
   size = values.size
@@ -248,7 +258,7 @@ pub simd fn multiply<T: Float + Ordered>(edit values: [T], slot: Int, factor: T)
 
   // The first and the last row overlap the others, so they're read before anything is written.
   (first, last) = (load(values, 0), load(values, size - lanes))
-  start = lanes - (slot & (lanes - 1))
+  start = lanes - (alignment_hint & (lanes - 1))
   for at in start..size - lanes by lanes {
     invariant every i in start..size {
       identical(values[i], if i < at { (old values)[i] * factor } else { (old values)[i] })
@@ -264,7 +274,7 @@ pub simd fn multiply<T: Float + Ordered>(edit values: [T], slot: Int, factor: T)
 pub simd fn lines_are_mirrored<T: Float + Ordered>(
   a: [T],
   b: [T],
-  slot: Int,
+  alignment_hint: Int,
   negate: Bool,
   tolerance: T,
 ) -> Bool {
@@ -281,13 +291,13 @@ pub simd fn lines_are_mirrored<T: Float + Ordered>(
     return true
   }
 
-  specialize_flag(negate, fixed => rows_are_mirrored(a, b, slot, 1, fixed, tolerance))
+  specialize_flag(negate, fixed => rows_are_mirrored(a, b, alignment_hint, 1, fixed, tolerance))
 }
 
 pub simd fn pairs_are_mirrored<T: Float + Ordered>(
   a: [T],
   b: [T],
-  slot: Int,
+  alignment_hint: Int,
   tolerance: T,
 ) -> Bool {
   require a.size == b.size, a.size % 2 == 0
@@ -305,14 +315,14 @@ pub simd fn pairs_are_mirrored<T: Float + Ordered>(
     return true
   }
 
-  rows_are_mirrored(a, b, slot, 2, true, tolerance)
+  rows_are_mirrored(a, b, alignment_hint, 2, true, tolerance)
 }
 
 // Compares lines if `unit` is 1, and pairs if it's 2.
 inline fn rows_are_mirrored<T: Float + Ordered>(
   a: [T],
   b: [T],
-  slot: Int,
+  alignment_hint: Int,
   unit: Int,
   negate: Bool,
   tolerance: T,
@@ -326,7 +336,7 @@ inline fn rows_are_mirrored<T: Float + Ordered>(
 
   // The marks are floats so that their lanes are as wide as the rows'.
   var misses = [T(0); lanes]
-  each_row(a.size, slot, unit, at => {
+  each_row(a.size, alignment_hint, unit, at => {
     invariant unit == 1 or at % 2 == 0
     invariant if every k in 0..lanes { misses[k] == 0 } {
       is_mirrored_up_to(a, b, min(at, a.size), unit, negate, tolerance)
@@ -373,22 +383,22 @@ spec fn is_mirrored_up_to<T: Float + Ordered>(
 
 inline fn write_rows<T: Float + Ordered>(
   edit to: [T],
-  slot: Int,
+  alignment_hint: Int,
   unit: Int,
   row: fn(Int) -> Row<T>,
 ) {
   require to.size >= lanes, 1 <= unit <= 2
 
-  each_row(to.size, slot, unit, at => store(row(at), edit to, at))
+  each_row(to.size, alignment_hint, unit, at => store(row(at), edit to, at))
 }
 
 // Visits the starts of rows that cover `size` items, and are multiples of `unit`. The first and the
-// last row overlap the others, so that those can be in step with `slot`.
-inline fn each_row(size: Size, slot: Int, unit: Int, visit: fn(Int)) {
+// last row overlap the others, so that those can be in step with the hint.
+inline fn each_row(size: Size, alignment_hint: Int, unit: Int, visit: fn(Int)) {
   require size >= lanes, 1 <= unit <= 2
 
   visit(0)
-  for at in lanes - (slot & (lanes - unit))..size - lanes by lanes { visit(at) }
+  for at in lanes - (alignment_hint & (lanes - unit))..size - lanes by lanes { visit(at) }
   visit(size - lanes)
 }
 

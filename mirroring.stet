@@ -43,7 +43,7 @@ pub inline fn is_highest_mirrored<T: Float + Ordered>(
 
   claim result == is_mirrored_at(values, places.layout, places.length, places.highest(), tolerance)
 
-  if not places.is_odd() { return is_real(values, places.end(false), tolerance) }
+  if not places.is_odd() { return is_real(values, places.highest_bin(false), tolerance) }
 
   // A half layout stores just one of the two, and so they can't disagree.
   places.layout.is_half() or is_mirrored(values, places, places.highest(), tolerance)

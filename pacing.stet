@@ -8,7 +8,7 @@ import ./places { Run, imaginaries_of, pairs_of, reals_of }
 // A way to run each of the vector loops. It's a trait so that the calls which never use threads
 // can be proved not to allocate, and don't link the threads' runtime into a program.
 pub trait Pace {
-  copy_line<T: Float + Ordered>(self, from: [T], edit to: [T], slot: Int, change: Change)
+  copy_line<T: Float + Ordered>(self, from: [T], edit to: [T], alignment_hint: Int, change: Change)
     require from.size == to.size
     claim every i in 0..to.size { identical(to[i], line_item(from, i, change)) }
 
@@ -50,21 +50,27 @@ pub trait Pace {
       identical(output[to.imaginary_start + i], extracted_item(pairs, 1, i, changes.imaginary))
     }
 
-  multiply<T: Float + Ordered>(self, edit values: [T], slot: Int, factor: T)
+  multiply<T: Float + Ordered>(self, edit values: [T], alignment_hint: Int, factor: T)
     claim every i in 0..values.size { identical(values[i], (old values)[i] * factor) }
 
   lines_are_mirrored<T: Float + Ordered>(
     self,
     a: [T],
     b: [T],
-    slot: Int,
+    alignment_hint: Int,
     negate: Bool,
     tolerance: T,
   ) -> Bool
     require a.size == b.size
     claim result == kernels.mirrors_line(a, b, negate, tolerance)
 
-  pairs_are_mirrored<T: Float + Ordered>(self, a: [T], b: [T], slot: Int, tolerance: T) -> Bool
+  pairs_are_mirrored<T: Float + Ordered>(
+    self,
+    a: [T],
+    b: [T],
+    alignment_hint: Int,
+    tolerance: T,
+  ) -> Bool
     require a.size == b.size, a.size % 2 == 0
     claim result == kernels.mirrors_pairs(a, b, tolerance)
 }
@@ -78,10 +84,10 @@ pub AtOnce is Pace {
     self,
     from: [T],
     edit to: [T],
-    slot: Int,
+    alignment_hint: Int,
     change: Change,
   ) {
-    kernels.copy_line(from, edit to, slot, change)
+    kernels.copy_line(from, edit to, alignment_hint, change)
   }
 
   inline fn copy_pairs<T: Float + Ordered>(
@@ -148,29 +154,29 @@ pub AtOnce is Pace {
     }
   }
 
-  inline fn multiply<T: Float + Ordered>(self, edit values: [T], slot: Int, factor: T) {
-    kernels.multiply(edit values, slot, factor)
+  inline fn multiply<T: Float + Ordered>(self, edit values: [T], alignment_hint: Int, factor: T) {
+    kernels.multiply(edit values, alignment_hint, factor)
   }
 
   inline fn lines_are_mirrored<T: Float + Ordered>(
     self,
     a: [T],
     b: [T],
-    slot: Int,
+    alignment_hint: Int,
     negate: Bool,
     tolerance: T,
   ) -> Bool {
-    kernels.lines_are_mirrored(a, b, slot, negate, tolerance)
+    kernels.lines_are_mirrored(a, b, alignment_hint, negate, tolerance)
   }
 
   inline fn pairs_are_mirrored<T: Float + Ordered>(
     self,
     a: [T],
     b: [T],
-    slot: Int,
+    alignment_hint: Int,
     tolerance: T,
   ) -> Bool {
-    kernels.pairs_are_mirrored(a, b, slot, tolerance)
+    kernels.pairs_are_mirrored(a, b, alignment_hint, tolerance)
   }
 }
 
@@ -198,10 +204,10 @@ inline fn extract_block<T: Float + Ordered, offset>(
   block: [T],
   first: Size,
   edit line: [T],
-  slot: Int,
+  alignment_hint: Int,
   change: Change,
 ) {
   size = block.size / 2
   at = position(first, size, line.size, change.reverse)
-  kernels.extract<T, offset>(block, edit line[at..at + size], slot + at, change)
+  kernels.extract<T, offset>(block, edit line[at..at + size], alignment_hint + at, change)
 }

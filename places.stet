@@ -44,7 +44,7 @@ pub spec fn Run.is_all_that_changed<T: Float + Ordered>(self, before: [T], after
 }
 
 // The run's first `count` bins, or its last.
-pub inline fn Run.end(self, count: Frequency, is_last: Bool) -> Run {
+pub inline fn Run.portion(self, count: Frequency, is_last: Bool) -> Run {
   proved require count <= @count, @fits(1 << 48)
 
   spec first = if is_last { @count - count } else { 0 }
@@ -118,12 +118,12 @@ pub inline fn Places.dc(self) -> Slots {
 }
 
 // The highest frequency or its negative, which at an even length are one bin.
-pub inline fn Places.end(self, is_negative: Bool) -> Slots {
+pub inline fn Places.highest_bin(self, is_negative: Bool) -> Slots {
   require @length > 1
 
   claim @are_slots_of(result, @bin_number(@highest(), is_negative))
 
-  @formulas.ends[Int(is_negative)].slots(@highest())
+  @formulas.highest_bins[Int(is_negative)].slots(@highest())
 }
 
 // The frequencies between DC and the highest one, or their negatives. Every layout keeps these
@@ -170,7 +170,7 @@ pub inline fn Places.bin(self, frequency: Frequency, is_negative: Bool) -> Slots
 
   claim @are_slots_of(result, @bin_number(frequency, is_negative))
 
-  if frequency == @highest() { return @end(is_negative) }
+  if frequency == @highest() { return @highest_bin(is_negative) }
 
   run = @run(is_negative)
   index = if is_negative and not @layout.is_half() { run.count - frequency } else { frequency - 1 }
@@ -219,7 +219,7 @@ inline fn BinFormula.slots(self, highest: Frequency) -> Slots {
 }
 
 // In each array, the positive one is first.
-type Formulas { dc: BinFormula, ends: [BinFormula; 2], run_starts: [BinFormula; 2] }
+type Formulas { dc: BinFormula, highest_bins: [BinFormula; 2], run_starts: [BinFormula; 2] }
 
 // It's indexed by bins, by parts, and by whether the length is odd.
 type Table = [[[Formulas; 2]; 3]; 6]
@@ -245,12 +245,12 @@ type Direction = Int where -1 <= it <= 1
 fn formulas_of(layout: Layout, odd: Parity) -> Formulas {
   Formulas {
     dc: fit((highest, part) => slot_of(layout, 2 * highest + odd, 0, part)),
-    ends: [end_formula(layout, odd, 1), end_formula(layout, odd, -1)],
+    highest_bins: [highest_bin_formula(layout, odd, 1), highest_bin_formula(layout, odd, -1)],
     run_starts: [run_start_formula(layout, odd, 1), run_start_formula(layout, odd, -1)],
   }
 }
 
-fn end_formula(layout: Layout, odd: Parity, direction: Direction) -> BinFormula {
+fn highest_bin_formula(layout: Layout, odd: Parity, direction: Direction) -> BinFormula {
   fit((highest, part) => slot_of(layout, 2 * highest + odd, direction * highest, part))
 }
 

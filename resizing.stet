@@ -89,7 +89,7 @@ inline fn resize_side<T: Float + Ordered>(
     )
   }
 
-  if to.length > from.length { to.end(is_negative).set(edit output, T(0), T(0)) }
+  if to.length > from.length { to.highest_bin(is_negative).set(edit output, T(0), T(0)) }
 }
 
 // Writes the highest frequency that both lengths have, and its negative. The layouts may differ.
@@ -164,7 +164,7 @@ pub inline fn survives_halving<T: Float + Ordered>(
 ) -> Bool {
   require not places.is_odd()
 
-  nyquist = input[places.end(false).real]
+  nyquist = input[places.highest_bin(false).real]
   half = nyquist / 2
   is_near(half + half, nyquist, tolerance) or nyquist.is_nan()
 }

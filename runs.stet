@@ -124,7 +124,7 @@ pub inline fn resize<T: Float + Ordered>(
 inline fn resize_line<T: Float + Ordered>(
   from: [T],
   edit to: [T],
-  slot: Int,
+  alignment_hint: Int,
   is_backward: Bool,
   is_zeroed: Bool,
   pace: any Pace,
@@ -141,9 +141,14 @@ inline fn resize_line<T: Float + Ordered>(
   added = to.size - kept
   (kept_start, added_start) = if is_backward { (added, 0) } else { (0, kept) }
   source = part_of(from, 0, kept, is_backward)
-  pace.copy_line(source, edit to[kept_start..kept_start + kept], slot + kept_start, Change {})
+  pace.copy_line(
+    source,
+    edit to[kept_start..kept_start + kept],
+    alignment_hint + kept_start,
+    Change {},
+  )
   if added > 0 and not is_zeroed {
-    kernels.clear(edit to[added_start..added_start + added], slot + added_start)
+    kernels.clear(edit to[added_start..added_start + added], alignment_hint + added_start)
   }
 }
 

@@ -14,12 +14,18 @@ pub type PieceSize = Size where it > 0 and it % 2 == 0
 pub data Threaded { piece_size: PieceSize = 1 << 15 }
 
 pub Threaded is Pace {
-  fn copy_line<T: Float + Ordered>(self, from: [T], edit to: [T], slot: Int, change: Change) {
+  fn copy_line<T: Float + Ordered>(
+    self,
+    from: [T],
+    edit to: [T],
+    alignment_hint: Int,
+    change: Change,
+  ) {
     @fill(edit to, (at, edit piece) => {
       kernels.copy_line(
         part_of(from, at, piece.size, change.reverse),
         edit piece,
-        slot +% at,
+        alignment_hint +% at,
         change,
       )
     })
@@ -68,29 +74,43 @@ pub Threaded is Pace {
     )
   }
 
-  fn multiply<T: Float + Ordered>(self, edit values: [T], slot: Int, factor: T) {
-    @fill(edit values, (at, edit piece) => kernels.multiply(edit piece, slot +% at, factor))
+  fn multiply<T: Float + Ordered>(self, edit values: [T], alignment_hint: Int, factor: T) {
+    @fill(
+      edit values,
+      (at, edit piece) => kernels.multiply(edit piece, alignment_hint +% at, factor),
+    )
   }
 
   fn lines_are_mirrored<T: Float + Ordered>(
     self,
     a: [T],
     b: [T],
-    slot: Int,
+    alignment_hint: Int,
     negate: Bool,
     tolerance: T,
   ) -> Bool {
     proof line_pieces_cover(a, b, @piece_size, negate, tolerance)
     @all(a, (at, piece) => {
       mirror = part_of(b, at, piece.size, true)
-      kernels.lines_are_mirrored(piece, mirror, slot +% at, negate, tolerance)
+      kernels.lines_are_mirrored(piece, mirror, alignment_hint +% at, negate, tolerance)
     })
   }
 
-  fn pairs_are_mirrored<T: Float + Ordered>(self, a: [T], b: [T], slot: Int, tolerance: T) -> Bool {
+  fn pairs_are_mirrored<T: Float + Ordered>(
+    self,
+    a: [T],
+    b: [T],
+    alignment_hint: Int,
+    tolerance: T,
+  ) -> Bool {
     proof pair_pieces_cover(a, b, @piece_size, tolerance)
     @all(a, (at, piece) => {
-      kernels.pairs_are_mirrored(piece, part_of(b, at, piece.size, true), slot +% at, tolerance)
+      kernels.pairs_are_mirrored(
+        piece,
+        part_of(b, at, piece.size, true),
+        alignment_hint +% at,
+        tolerance,
+      )
     })
   }
 }
@@ -99,14 +119,14 @@ fn Threaded.extract<T: Float + Ordered, offset>(
   self,
   pairs: [T],
   edit line: [T],
-  slot: Int,
+  alignment_hint: Int,
   change: Change,
 ) {
   require pairs.size == 2 * line.size
 
   @fill(edit line, (at, edit piece) => {
     source = part_of(pairs, 2 * at, 2 * piece.size, change.reverse)
-    kernels.extract<T, offset>(source, edit piece, slot +% at, change)
+    kernels.extract<T, offset>(source, edit piece, alignment_hint +% at, change)
   })
 }
 
@@ -122,12 +142,12 @@ inline fn Threaded.fill<T>(self, edit line: [T], fill_piece: pure fn(Int, edit [
   }
 }
 
-// Whether `is_right` holds for each piece of the line, and the index at which that begins.
-inline fn Threaded.all<T>(self, line: [T], is_right: pure fn(Int, [T]) -> Bool) -> Bool {
-  if not @is_long(line.size) { return is_right(0, line) }
+// Whether each piece of the line passes a test, which is also given the index at which that begins.
+inline fn Threaded.all<T>(self, line: [T], passes: pure fn(Int, [T]) -> Bool) -> Bool {
+  if not @is_long(line.size) { return passes(0, line) }
 
   verdicts = parallel.filled_by(line.size.ceil_div(@piece_size), k => {
-    is_right(k * @piece_size, line.chunk_up_to(k, @piece_size))
+    passes(k * @piece_size, line.chunk_up_to(k, @piece_size))
   })
 
   not verdicts.has(false)

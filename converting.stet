@@ -51,6 +51,55 @@ pub inline fn convert<T: Float + Ordered>(
   }
 }
 
+// Converts the positive or the negative inner bins that both lengths have.
+pub inline fn convert_shared<T: Float + Ordered>(
+  input: [T],
+  from: Places,
+  edit output: [T],
+  to: Places,
+  is_negative: Bool,
+  pace: any Pace,
+) {
+  proved require input.size == from.size(), output.size == to.size()
+  proved require not (is_negative and to.layout.is_half())
+
+  claim every bin in 0..to.length {
+    every part: Part {
+      if to.layout.slot(to.length, bin, part) is some(slot) {
+        frequency = if is_negative { to.length - bin } else { bin }
+        identical(
+          output[slot],
+          if 0 < frequency < min(from.highest(), to.highest()) {
+            old_bin = if is_negative { from.length - frequency } else { frequency }
+            model.converted_number(input, from.layout, to.layout, from.length, old_bin, part)
+          } else {
+            (old output)[slot]
+          },
+        )
+      }
+    }
+  }
+
+  // Changing the sign swaps each frequency with its negative.
+  reads_mirror = is_negative != (from.layout.sign != to.layout.sign)
+  reads_negative = reads_mirror and not from.layout.is_half()
+  count = min(from.highest(), to.highest()) - 1
+  if count < 1 { return }
+
+  // A run of negative frequencies has its lowest at the end.
+  runs.transfer(
+    input,
+    from.run(reads_negative).portion(count, is_last: reads_negative),
+    edit output,
+    to.run(is_negative).portion(count, is_last: is_negative),
+    Change {
+      reverse: reads_negative != is_negative,
+      negate: reads_mirror and from.layout.is_half(),
+    },
+    pace,
+  )
+}
+
 // Reads any frequency but DC, or its negative, as converting to another layout would give it.
 pub inline fn converted_bin<T: Float + Ordered>(
   input: [T],

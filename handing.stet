@@ -1,9 +1,8 @@
 // Converts, resizes and scales a spectrum, with no buffer in between.
 
 import ./converting
-import ./kernels { Change }
 import ./layouts { Part }
-import ./model { handed_number }
+import ./model
 import ./pacing { Pace }
 import ./places { Frequency, Places }
 import ./resizing
@@ -28,7 +27,7 @@ pub inline fn hand_over<T: Float + Ordered>(
   if to.length == from.length {
     converting.convert(input, from, edit output, to, pace)
   } else {
-    convert_and_resize(input, from, edit output, to, is_zeroed, pace)
+    resizing.change_length(input, from, edit output, to, is_zeroed, pace)
   }
 
   if factor == 1 {
@@ -116,121 +115,6 @@ inline fn multiply_up_to<T: Float + Ordered>(
   if not places.layout.is_half() {
     runs.multiply(edit values, places.run(true).portion(highest, is_last: true), factor, pace)
   }
-}
-
-inline fn convert_and_resize<T: Float + Ordered>(
-  input: [T],
-  from: Places,
-  edit output: [T],
-  to: Places,
-  is_zeroed: Bool,
-  pace: any Pace,
-) {
-  proved require input.size == from.size(), output.size == to.size(), to.length != from.length
-  proved require not is_zeroed or every slot in 0..output.size { identical(output[slot], T(0)) }
-
-  claim every bin in 0..to.length {
-    every part: Part {
-      if to.layout.slot(to.length, bin, part) is some(slot) {
-        identical(
-          output[slot],
-          handed_number(input, from.layout, from.length, to.layout, to.length, bin, part),
-        )
-      }
-    }
-  }
-
-  (real, imaginary) = from.dc().get(input)
-  to.dc().set(edit output, real, imaginary)
-  if to.length == 1 { return }
-
-  convert_shared(input, from, edit output, to, false, pace)
-  if not to.layout.is_half() { convert_shared(input, from, edit output, to, true, pace) }
-  if to.length > from.length and not is_zeroed {
-    clear_from(edit output, to, max(from.highest(), 1), false)
-    if not to.layout.is_half() { clear_from(edit output, to, max(from.highest(), 1), true) }
-  }
-
-  if from.length > 1 { resizing.resize_highest(input, from, edit output, to) }
-}
-
-// Converts the positive or the negative inner bins that both lengths have.
-inline fn convert_shared<T: Float + Ordered>(
-  input: [T],
-  from: Places,
-  edit output: [T],
-  to: Places,
-  is_negative: Bool,
-  pace: any Pace,
-) {
-  proved require input.size == from.size(), output.size == to.size()
-  proved require not (is_negative and to.layout.is_half())
-
-  claim every bin in 0..to.length {
-    every part: Part {
-      if to.layout.slot(to.length, bin, part) is some(slot) {
-        frequency = if is_negative { to.length - bin } else { bin }
-        identical(
-          output[slot],
-          if 0 < frequency < min(from.highest(), to.highest()) {
-            old_bin = if is_negative { from.length - frequency } else { frequency }
-            model.converted_number(input, from.layout, to.layout, from.length, old_bin, part)
-          } else {
-            (old output)[slot]
-          },
-        )
-      }
-    }
-  }
-
-  // Changing the sign swaps each frequency with its negative.
-  reads_mirror = is_negative != (from.layout.sign != to.layout.sign)
-  reads_negative = reads_mirror and not from.layout.is_half()
-  count = min(from.highest(), to.highest()) - 1
-  if count < 1 { return }
-
-  // A run of negative frequencies has its lowest at the end.
-  runs.transfer(
-    input,
-    from.run(reads_negative).portion(count, is_last: reads_negative),
-    edit output,
-    to.run(is_negative).portion(count, is_last: is_negative),
-    Change {
-      reverse: reads_negative != is_negative,
-      negate: reads_mirror and from.layout.is_half(),
-    },
-    pace,
-  )
-}
-
-// Zeroes the frequencies from `lowest` up, or their negatives.
-inline fn clear_from<T: Float + Ordered>(
-  edit output: [T],
-  to: Places,
-  lowest: Frequency,
-  is_negative: Bool,
-) {
-  proved require output.size == to.size(),
-    1 <= lowest <= to.highest(),
-    not (is_negative and to.layout.is_half())
-
-  claim every bin in 0..to.length {
-    every part: Part {
-      if to.layout.slot(to.length, bin, part) is some(slot) {
-        frequency = if is_negative { to.length - bin } else { bin }
-        identical(
-          output[slot],
-          if lowest <= frequency <= to.highest() { T(0) } else { (old output)[slot] },
-        )
-      }
-    }
-  }
-
-  runs.clear(
-    edit output,
-    to.run(is_negative).portion(to.highest() - lowest, is_last: not is_negative),
-  )
-  to.highest_bin(is_negative).set(edit output, T(0), T(0))
 }
 
 proof fn one_changes_nothing<T: Float + Ordered>(x: T) {

@@ -1,11 +1,11 @@
 // Pads and trims a spectrum at its highest frequencies.
 
-import ./converting { converted_bin }
+import ./converting { convert_shared, converted_bin }
 import ./kernels { is_near }
 import ./layouts { Part }
 import ./model
 import ./pacing { Pace }
-import ./places { Places }
+import ./places { Frequency, Places }
 import ./runs
 
 // Fills every slot of the output. If that `is_zeroed`, the padding is left as it is.
@@ -24,33 +24,58 @@ pub inline fn resize<T: Float + Ordered>(
 
   if to.length == from.length {
     output.copy_from(input)
-    return
+  } else {
+    change_length(input, from, edit output, to, is_zeroed, pace)
+  }
+}
+
+// Fills every slot of an output that has another length, and may have another layout too.
+pub inline fn change_length<T: Float + Ordered>(
+  input: [T],
+  from: Places,
+  edit output: [T],
+  to: Places,
+  is_zeroed: Bool,
+  pace: any Pace,
+) {
+  proved require input.size == from.size(), output.size == to.size(), to.length != from.length
+  proved require not is_zeroed or every slot in 0..output.size { identical(output[slot], T(0)) }
+
+  claim every bin in 0..to.length {
+    every part: Part {
+      if to.layout.slot(to.length, bin, part) is some(slot) {
+        identical(
+          output[slot],
+          model.handed_number(input, from.layout, from.length, to.layout, to.length, bin, part),
+        )
+      }
+    }
   }
 
   (real, imaginary) = from.dc().get(input)
   to.dc().set(edit output, real, imaginary)
   if to.length == 1 { return }
 
-  resize_side(input, from, edit output, to, false, is_zeroed, pace)
-  if not to.layout.is_half() {
-    resize_side(input, from, edit output, to, true, is_zeroed, pace)
+  convert_shared(input, from, edit output, to, false, pace)
+  if not to.layout.is_half() { convert_shared(input, from, edit output, to, true, pace) }
+  if to.length > from.length and not is_zeroed {
+    clear_from(edit output, to, max(from.highest(), 1), false)
+    if not to.layout.is_half() { clear_from(edit output, to, max(from.highest(), 1), true) }
   }
 
   if from.length > 1 { resize_highest(input, from, edit output, to) }
 }
 
-// Copies the positive or the negative inner bins that both lengths have, and zeroes those above.
-inline fn resize_side<T: Float + Ordered>(
-  input: [T],
-  from: Places,
+// Zeroes the frequencies from `lowest` up, or their negatives.
+inline fn clear_from<T: Float + Ordered>(
   edit output: [T],
   to: Places,
+  lowest: Frequency,
   is_negative: Bool,
-  is_zeroed: Bool,
-  pace: any Pace,
 ) {
-  proved require from.layout == to.layout, input.size == from.size(), output.size == to.size()
-  proved require to.length != from.length, to.length > 1, not (is_negative and to.layout.is_half())
+  proved require output.size == to.size(),
+    1 <= lowest <= to.highest(),
+    not (is_negative and to.layout.is_half())
 
   claim every bin in 0..to.length {
     every part: Part {
@@ -58,42 +83,21 @@ inline fn resize_side<T: Float + Ordered>(
         frequency = if is_negative { to.length - bin } else { bin }
         identical(
           output[slot],
-          if 0 < frequency < min(from.highest(), to.highest()) {
-            model.number(
-              input,
-              from.layout,
-              from.length,
-              from.bin_number(frequency, is_negative),
-              part,
-            )
-          } else if to.length > from.length
-              and (frequency == to.highest() or 0 < frequency < to.highest() and not is_zeroed) {
-            T(0)
-          } else {
-            (old output)[slot]
-          },
+          if lowest <= frequency <= to.highest() { T(0) } else { (old output)[slot] },
         )
       }
     }
   }
 
-  if to.highest() > 1 {
-    runs.resize(
-      input,
-      from.run(is_negative),
-      edit output,
-      to.run(is_negative),
-      is_negative,
-      is_zeroed,
-      pace,
-    )
-  }
-
-  if to.length > from.length { to.highest_bin(is_negative).set(edit output, T(0), T(0)) }
+  runs.clear(
+    edit output,
+    to.run(is_negative).portion(to.highest() - lowest, is_last: not is_negative),
+  )
+  to.highest_bin(is_negative).set(edit output, T(0), T(0))
 }
 
 // Writes the highest frequency that both lengths have, and its negative. The layouts may differ.
-pub inline fn resize_highest<T: Float + Ordered>(
+inline fn resize_highest<T: Float + Ordered>(
   input: [T],
   from: Places,
   edit output: [T],

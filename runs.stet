@@ -1,6 +1,6 @@
 // Works on many bins at once, by choosing the vector loop that suits their layout.
 
-import ./kernels { Change, Changes, part_of }
+import ./kernels { Change, Changes }
 import ./layouts { Part }
 import ./model { conjugate, is_within }
 import ./pacing { Pace }
@@ -36,10 +36,14 @@ pub inline fn transfer<T: Float + Ordered>(
   }
 
   if from.parts is :interleaved {
-    if to.parts is :interleaved {
+    if to.parts is not :interleaved {
+      pace.deinterleave(pairs_of(input, from), edit output, to, changes)
+    } else if change.reverse or change.negate {
       pace.copy_pairs(pairs_of(input, from), edit output, to, change)
     } else {
-      pace.deinterleave(pairs_of(input, from), edit output, to, changes)
+      // `copy_pairs` would do, but its rows can't be in step with the cache where pairs begin at an
+      // odd slot. In a compact layout that measured up to half as slow again.
+      pace.copy_line(pairs_of(input, from), edit pairs_of(edit output, to), to.real_start, change)
     }
   } else if to.parts is :interleaved {
     pace.interleave(input, from, edit output, to, changes)
@@ -56,99 +60,6 @@ pub inline fn transfer<T: Float + Ordered>(
       to.imaginary_start,
       changes.imaginary,
     )
-  }
-}
-
-// Copies the frequencies that two runs of one layout share. It zeroes any others that `to` has,
-// unless the output `is_zeroed` already.
-pub inline fn resize<T: Float + Ordered>(
-  input: [T],
-  from: Run,
-  edit output: [T],
-  to: Run,
-  is_negative: Bool,
-  is_zeroed: Bool,
-  pace: any Pace,
-) {
-  proved require from.parts == to.parts, from.fits(input.size), to.fits(output.size)
-
-  claim to.is_all_that_changed(old output, output)
-  claim every index in 0..to.count {
-    every part: Part {
-      source = if is_negative { index + from.count - to.count } else { index }
-      slot = to.slot(index, part)
-      identical(
-        output[slot],
-        if 0 <= source < from.count {
-          input[from.slot(source, part)]
-        } else if is_zeroed {
-          (old output)[slot]
-        } else {
-          T(0)
-        },
-      )
-    }
-  }
-
-  if to.parts is :interleaved {
-    resize_line(
-      pairs_of(input, from),
-      edit pairs_of(edit output, to),
-      to.real_start,
-      is_negative,
-      is_zeroed,
-      pace,
-    )
-  } else {
-    resize_line(
-      reals_of(input, from),
-      edit reals_of(edit output, to),
-      to.real_start,
-      is_negative,
-      is_zeroed,
-      pace,
-    )
-    is_backward = is_negative != (to.parts is :split_reversed)
-    resize_line(
-      imaginaries_of(input, from),
-      edit imaginaries_of(edit output, to),
-      to.imaginary_start,
-      is_backward,
-      is_zeroed,
-      pace,
-    )
-  }
-}
-
-// `is_backward` says that the lowest frequencies are at the end.
-inline fn resize_line<T: Float + Ordered>(
-  from: [T],
-  edit to: [T],
-  alignment_hint: Int,
-  is_backward: Bool,
-  is_zeroed: Bool,
-  pace: any Pace,
-) {
-  claim every i in 0..to.size {
-    source = if is_backward { i + from.size - to.size } else { i }
-    identical(
-      to[i],
-      if 0 <= source < from.size { from[source] } else if is_zeroed { (old to)[i] } else { T(0) },
-    )
-  }
-
-  kept = min(from.size, to.size)
-  added = to.size - kept
-  (kept_start, added_start) = if is_backward { (added, 0) } else { (0, kept) }
-  source = part_of(from, 0, kept, is_backward)
-  pace.copy_line(
-    source,
-    edit to[kept_start..kept_start + kept],
-    alignment_hint + kept_start,
-    Change {},
-  )
-  if added > 0 and not is_zeroed {
-    kernels.clear(edit to[added_start..added_start + added], alignment_hint + added_start)
   }
 }
 

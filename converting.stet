@@ -1,10 +1,10 @@
-// Moves a spectrum from one layout to another.
+// Moves a spectrum from one layout to another. resizing.stet shares the steps that are `pub` here.
 
 import ./kernels { Change, signed }
 import ./layouts { Layout, Part }
 import ./model
 import ./pacing { Pace }
-import ./places { Frequency, Places }
+import ./places { Frequency, Places, Side }
 import ./runs
 
 // Whether `to` leaves out numbers that `from` stores.
@@ -25,132 +25,68 @@ pub inline fn convert<T: Float + Ordered>(
 
   claim model.is_conversion(input, from.layout, output, to.layout, to.length)
 
-  (real, imaginary) = from.dc().get(input)
-  to.dc().set(edit output, real, imaginary)
+  copy_dc(input, from, edit output, to)
   if from.length == 1 { return }
 
-  // Changing the sign swaps each frequency with its negative.
-  swaps = from.layout.sign != to.layout.sign
-  if from.layout.is_half() {
-    convert_side(input, from, false, edit output, to, false, Change { negate: swaps }, pace)
-    if to.layout.is_half() { return }
-    convert_side(
-      input,
-      from,
-      false,
-      edit output,
-      to,
-      true,
-      Change { reverse: true, negate: not swaps },
-      pace,
-    )
-  } else {
-    convert_side(input, from, swaps, edit output, to, false, Change { reverse: swaps }, pace)
-    if to.layout.is_half() { return }
-    convert_side(input, from, not swaps, edit output, to, true, Change { reverse: swaps }, pace)
-  }
+  specialize_input(from.layout, () => {
+    convert_side(input, from, edit output, to, :positive, pace)
+    if not to.layout.is_half() { convert_side(input, from, edit output, to, :negative, pace) }
+  })
 }
 
-// Converts the positive or the negative inner bins that both lengths have.
-pub inline fn convert_shared<T: Float + Ordered>(
-  input: [T],
-  from: Places,
-  edit output: [T],
-  to: Places,
-  is_negative: Bool,
-  pace: any Pace,
-) {
-  proved require input.size == from.size(), output.size == to.size()
-  proved require not (is_negative and to.layout.is_half())
+// Has the compiler make one copy of `move` for half inputs and another for whole ones, so that
+// `source_of` needn't branch. That saves about 5% at length 64.
+pub inline fn specialize_input(from: Layout, move: fn()) {
+  if from.is_half() { move() } else { move() }
+}
 
-  claim every bin in 0..to.length {
-    every part: Part {
-      if to.layout.slot(to.length, bin, part) is some(slot) {
-        frequency = if is_negative { to.length - bin } else { bin }
-        identical(
-          output[slot],
-          if 0 < frequency < min(from.highest(), to.highest()) {
-            old_bin = if is_negative { from.length - frequency } else { frequency }
-            model.converted_number(input, from.layout, to.layout, from.length, old_bin, part)
-          } else {
-            (old output)[slot]
-          },
-        )
-      }
+// DC is its own mirror, so it's the same in every layout.
+pub inline fn copy_dc<T: Float + Ordered>(input: [T], from: Places, edit output: [T], to: Places) {
+  (real, imaginary) = from.dc().get(input)
+  to.dc().set(edit output, real, imaginary)
+}
+
+// The side of the input that fills one side of the output, and what's done to its bins on the way.
+pub data Source { side: Side, change: Change }
+
+// Changing the sign swaps each frequency with its negative. A half layout doesn't store the
+// negative ones, so they're the conjugates of the positive ones. The two sides' bins are in
+// opposite orders.
+pub inline fn source_of(side: Side, from: Layout, to: Layout) -> Source {
+  swaps = from.sign != to.sign
+  reads_mirror = (side is :negative) != swaps
+  if from.is_half() {
+    Source { side: :positive, change: Change { reverse: side is :negative, negate: reads_mirror } }
+  } else {
+    Source {
+      side: if reads_mirror { :negative } else { :positive },
+      change: Change { reverse: swaps },
     }
   }
-
-  // Changing the sign swaps each frequency with its negative.
-  reads_mirror = is_negative != (from.layout.sign != to.layout.sign)
-  reads_negative = reads_mirror and not from.layout.is_half()
-  count = min(from.highest(), to.highest()) - 1
-  if count < 1 { return }
-
-  // A run of negative frequencies has its lowest at the end.
-  runs.transfer(
-    input,
-    from.run(reads_negative).portion(count, is_last: reads_negative),
-    edit output,
-    to.run(is_negative).portion(count, is_last: is_negative),
-    Change {
-      reverse: reads_negative != is_negative,
-      negate: reads_mirror and from.layout.is_half(),
-    },
-    pace,
-  )
 }
 
-// Reads any frequency but DC, or its negative, as converting to another layout would give it.
-pub inline fn converted_bin<T: Float + Ordered>(
-  input: [T],
-  from: Places,
-  to: Layout,
-  frequency: Frequency,
-  is_negative: Bool,
-) -> (T, T) {
-  proved require input.size == from.size(), 1 <= frequency <= from.highest()
-
-  spec bin = if is_negative { from.length - frequency } else { frequency }
-  claim identical(result.0, model.converted_number(input, from.layout, to, from.length, bin, :real))
-  claim identical(
-    result.1,
-    model.converted_number(input, from.layout, to, from.length, bin, :imaginary),
-  )
-
-  reads_mirror = is_negative != (from.layout.sign != to.sign)
-  (real, imaginary) = from.bin(frequency, reads_mirror).get(input)
-  is_left_out = reads_mirror and from.layout.is_half() and 2 * frequency < from.length
-  (real, signed(imaginary, is_left_out))
-}
-
-// Fills the output's positive frequencies or its negative ones, from one side of the input.
+// Fills one side of the output. Its runs are whole and its highest bin is known, so it doesn't go
+// through `converted_bin` and `resizing.resize_side`, which measured about 6% slower at length 64.
 inline fn convert_side<T: Float + Ordered>(
   input: [T],
   from: Places,
-  reads_negative: Bool,
   edit output: [T],
   to: Places,
-  writes_negative: Bool,
-  change: Change,
+  side: Side,
   pace: any Pace,
 ) {
   proved require from.length == to.length,
     to.length > 1,
     input.size == from.size(),
     output.size == to.size()
-  proved require not (writes_negative and to.layout.is_half())
-
-  spec reads_mirror = writes_negative != (from.layout.sign != to.layout.sign)
-  proved require reads_negative == (reads_mirror and not from.layout.is_half())
-  proved require change.negate == (reads_mirror and from.layout.is_half())
-  proved require change.reverse == (reads_negative != writes_negative)
+  proved require not (side is :negative and to.layout.is_half())
 
   claim every bin in 0..to.length {
     every part: Part {
       if to.layout.slot(to.length, bin, part) is some(slot) {
         identical(
           output[slot],
-          if bin > 0 and (2 * bin > to.length) == writes_negative {
+          if bin > 0 and (2 * bin > to.length) == (side is :negative) {
             model.converted_number(input, from.layout, to.layout, to.length, bin, part)
           } else {
             (old output)[slot]
@@ -160,21 +96,40 @@ inline fn convert_side<T: Float + Ordered>(
     }
   }
 
+  source = source_of(side, from.layout, to.layout)
+
   // Nyquist is its own mirror, so it's never conjugated, and it's filled with the positive side.
-  if from.is_odd() or not writes_negative {
-    (real, imaginary) = from.highest_bin(reads_negative).get(input)
-    to.highest_bin(writes_negative)
-      .set(edit output, real, signed(imaginary, change.negate & from.is_odd()))
+  if from.is_odd() or side is :positive {
+    (real, imaginary) = from.highest_bin(source.side).get(input)
+    negate = source.change.negate & from.is_odd()
+    to.highest_bin(side).set(edit output, real, signed(imaginary, negate))
   }
 
   if from.highest() > 1 {
-    runs.transfer(
-      input,
-      from.run(reads_negative),
-      edit output,
-      to.run(writes_negative),
-      change,
-      pace,
-    )
+    runs.transfer(input, from.run(source.side), edit output, to.run(side), source.change, pace)
   }
+}
+
+// Reads any frequency but DC, or its negative, as converting to another layout would give it.
+pub inline fn converted_bin<T: Float + Ordered>(
+  input: [T],
+  from: Places,
+  to: Layout,
+  frequency: Frequency,
+  side: Side,
+) -> (T, T) {
+  proved require input.size == from.size(), 1 <= frequency <= from.highest()
+
+  spec bin = if side is :negative { from.length - frequency } else { frequency }
+  claim identical(result.0, model.converted_number(input, from.layout, to, from.length, bin, :real))
+  claim identical(
+    result.1,
+    model.converted_number(input, from.layout, to, from.length, bin, :imaginary),
+  )
+
+  source = source_of(side, from.layout, to)
+  (real, imaginary) = from.bin(frequency, source.side).get(input)
+
+  // Nyquist is its own mirror, so it's never conjugated.
+  (real, signed(imaginary, source.change.negate and 2 * frequency < from.length))
 }

@@ -111,9 +111,9 @@ inline fn multiply_up_to<T: Float + Ordered>(
 
   (real, imaginary) = places.dc().get(values)
   places.dc().set(edit values, real * factor, imaginary * factor)
-  runs.multiply(edit values, places.run(false).portion(highest, is_last: false), factor, pace)
+  runs.multiply(edit values, places.run(:positive).lowest(highest, :positive), factor, pace)
   if not places.layout.is_half() {
-    runs.multiply(edit values, places.run(true).portion(highest, is_last: true), factor, pace)
+    runs.multiply(edit values, places.run(:negative).lowest(highest, :negative), factor, pace)
   }
 }
 

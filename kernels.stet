@@ -135,8 +135,11 @@ pub simd fn copy_pairs<T: Float + Ordered>(
   }
 
   specialize(change, fixed => {
-    write_rows(edit to, alignment_hint, 2, at => {
-      invariant at % 2 == 0
+    // A plain copy's rows may cut pairs, so they stay in step even if the pairs begin at an odd
+    // index, as a compact layout's do. Otherwise resizing one takes up to half as long again.
+    unit = if fixed.reverse or fixed.negate { 2 } else { 1 }
+    write_rows(edit to, alignment_hint, unit, at => {
+      invariant unit == 1 or at % 2 == 0
       invariant every i in 0..min(at, size) { identical(to[i], pairs_item(from, i, change)) }
 
       pairs_changed(load(from, position(at, lanes, size, fixed.reverse)), fixed)

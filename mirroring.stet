@@ -43,7 +43,9 @@ pub inline fn is_highest_mirrored<T: Float + Ordered>(
 
   claim result == is_mirrored_at(values, places.layout, places.length, places.highest(), tolerance)
 
-  if not places.is_odd() { return is_real(values, places.highest_bin(false), tolerance) }
+  if not places.is_odd() {
+    return is_real(values, places.highest_bin(:positive), tolerance)
+  }
 
   // A half layout stores just one of the two, and so they can't disagree.
   places.layout.is_half() or is_mirrored(values, places, places.highest(), tolerance)
@@ -63,7 +65,7 @@ inline fn are_inner_bins_mirrored<T: Float + Ordered>(
 
   if places.layout.is_half() or places.highest() < 2 { return true }
 
-  runs.are_mirrored(values, places.run(false), places.run(true), tolerance, pace)
+  runs.are_mirrored(values, places.run(:positive), places.run(:negative), tolerance, pace)
 }
 
 inline fn is_real<T: Float + Ordered>(values: [T], bin: Slots, tolerance: T) -> Bool {
@@ -83,7 +85,7 @@ inline fn is_mirrored<T: Float + Ordered>(
 
   claim result == is_mirrored_at(values, places.layout, places.length, frequency, tolerance)
 
-  (real, imaginary) = places.bin(frequency, false).get(values)
-  (mirror_real, mirror_imaginary) = places.bin(frequency, true).get(values)
+  (real, imaginary) = places.bin(frequency, :positive).get(values)
+  (mirror_real, mirror_imaginary) = places.bin(frequency, :negative).get(values)
   is_near(real, mirror_real, tolerance) and is_near(imaginary, -mirror_imaginary, tolerance)
 }

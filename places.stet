@@ -7,6 +7,9 @@
 
 import ./layouts { Bins, Layout, Length, Part, Parts }
 
+// The positive frequencies of a spectrum, or the negative ones.
+pub type Side = positive | negative
+
 // Where a bin's two numbers are. A layout may leave out an imaginary part that's always zero.
 pub data Slots { real: Int, imaginary: Int? }
 
@@ -43,8 +46,22 @@ pub spec fn Run.is_all_that_changed<T: Float + Ordered>(self, before: [T], after
     and every slot in 0..after.size { @has(slot) or identical(after[slot], before[slot]) }
 }
 
+// The `count` lowest frequencies of one side's run. A negative side has those last.
+pub inline fn Run.lowest(self, count: Frequency, side: Side) -> Run {
+  proved require count <= @count, @fits(1 << 48)
+
+  @portion(count, is_last: side is :negative)
+}
+
+// The `count` highest frequencies of one side's run.
+pub inline fn Run.highest(self, count: Frequency, side: Side) -> Run {
+  proved require count <= @count, @fits(1 << 48)
+
+  @portion(count, is_last: side is :positive)
+}
+
 // The run's first `count` bins, or its last.
-pub inline fn Run.portion(self, count: Frequency, is_last: Bool) -> Run {
+inline fn Run.portion(self, count: Frequency, is_last: Bool) -> Run {
   proved require count <= @count, @fits(1 << 48)
 
   spec first = if is_last { @count - count } else { 0 }
@@ -54,17 +71,11 @@ pub inline fn Run.portion(self, count: Frequency, is_last: Bool) -> Run {
   }
 
   (before, after) = if is_last { (@count - count, 0) } else { (0, @count - count) }
-  (real, imaginary) = match @parts {
-    :interleaved => (2 * before, 2 * before)
-    :split => (before, before)
-    :split_reversed => (before, after)
-  }
-
   Run {
     parts: @parts,
     count,
-    real_start: @real_start + real,
-    imaginary_start: @imaginary_start + imaginary,
+    real_start: @real_start + if @parts is :interleaved { 2 * before } else { before },
+    imaginary_start: @imaginary_start + if @parts is :split_reversed { after } else { before },
   }
 }
 
@@ -95,13 +106,13 @@ pub inline fn Places.is_odd(self) -> Bool { @length & 1 == 1 }
 pub spec fn Places.size(self) -> Int { @layout.size(@length) }
 
 // The bin that's stored for a frequency, or for its negative.
-pub spec fn Places.bin_number(self, frequency: Int, is_negative: Bool) -> Int {
-  if is_negative and not @layout.is_half() { @length - frequency } else { frequency }
+pub spec fn Places.bin_number(self, frequency: Int, side: Side) -> Int {
+  if side is :negative and not @layout.is_half() { @length - frequency } else { frequency }
 }
 
 // The lowest numbered bin of a run.
-pub spec fn Places.first_bin(self, is_negative: Bool) -> Int {
-  if is_negative and not @layout.is_half() { @length - @highest() + 1 } else { 1 }
+pub spec fn Places.first_bin(self, side: Side) -> Int {
+  if side is :negative and not @layout.is_half() { @length - @highest() + 1 } else { 1 }
 }
 
 // Whether these are the slots that the layout gives a bin.
@@ -118,21 +129,21 @@ pub inline fn Places.dc(self) -> Slots {
 }
 
 // The highest frequency or its negative, which at an even length are one bin.
-pub inline fn Places.highest_bin(self, is_negative: Bool) -> Slots {
+pub inline fn Places.highest_bin(self, side: Side) -> Slots {
   require @length > 1
 
-  claim @are_slots_of(result, @bin_number(@highest(), is_negative))
+  claim @are_slots_of(result, @bin_number(@highest(), side))
 
-  @formulas.highest_bins[Int(is_negative)].slots(@highest())
+  @formulas.highest_bins[Int(side)].slots(@highest())
 }
 
 // The frequencies between DC and the highest one, or their negatives. Every layout keeps these
 // *inner* bins in order.
-pub inline fn Places.run(self, is_negative: Bool) -> Run {
+pub inline fn Places.run(self, side: Side) -> Run {
   claim result.parts == @layout.parts, result.count == max(@highest() - 1, 0), result.fits(@size())
   claim every index in 0..result.count {
     every part: Part {
-      @layout.slot(@length, @first_bin(is_negative) + index, part) is some(slot)
+      @layout.slot(@length, @first_bin(side) + index, part) is some(slot)
         and slot == result.slot(index, part)
     }
   }
@@ -141,7 +152,7 @@ pub inline fn Places.run(self, is_negative: Bool) -> Run {
   claim every bin in 0..@length {
     every part: Part {
       if @layout.slot(@length, bin, part) is some(slot) {
-        index = bin - @first_bin(is_negative)
+        index = bin - @first_bin(side)
         if 0 <= index < result.count {
           slot == result.slot(index, part)
         } else {
@@ -155,7 +166,7 @@ pub inline fn Places.run(self, is_negative: Bool) -> Run {
     return Run { parts: @layout.parts, count: 0, real_start: 0, imaginary_start: 0 }
   }
 
-  starts = @formulas.run_starts[Int(is_negative)]
+  starts = @formulas.run_starts[Int(side)]
   Run {
     parts: @layout.parts,
     count: @highest() - 1,
@@ -165,15 +176,20 @@ pub inline fn Places.run(self, is_negative: Bool) -> Run {
 }
 
 // Any frequency but DC, or its negative.
-pub inline fn Places.bin(self, frequency: Frequency, is_negative: Bool) -> Slots {
+pub inline fn Places.bin(self, frequency: Frequency, side: Side) -> Slots {
   require 1 <= frequency <= @highest()
 
-  claim @are_slots_of(result, @bin_number(frequency, is_negative))
+  claim @are_slots_of(result, @bin_number(frequency, side))
 
-  if frequency == @highest() { return @highest_bin(is_negative) }
+  if frequency == @highest() { return @highest_bin(side) }
 
-  run = @run(is_negative)
-  index = if is_negative and not @layout.is_half() { run.count - frequency } else { frequency - 1 }
+  run = @run(side)
+  index = if side is :negative and not @layout.is_half() {
+    run.count - frequency
+  } else {
+    frequency - 1
+  }
+
   (real, imaginary) = match run.parts {
     :interleaved => (2 * index, 2 * index)
     :split => (index, index)
@@ -218,7 +234,7 @@ inline fn BinFormula.slots(self, highest: Frequency) -> Slots {
   }
 }
 
-// In each array, the positive one is first.
+// Each array is indexed by side.
 type Formulas { dc: BinFormula, highest_bins: [BinFormula; 2], run_starts: [BinFormula; 2] }
 
 // It's indexed by bins, by parts, and by whether the length is odd.

@@ -11,7 +11,7 @@ test "the table finds the same slots as the layout, up to the longest length" {
   for frequency in [1, 2, 3, length / 4, length / 2 - 1, length / 2] {
     if not (1 <= frequency <= length / 2) { continue }
     mirror = if layout.is_half() { frequency } else { length - frequency }
-    expect_slots(places.bin(frequency, false), layout, length, frequency)
-    expect_slots(places.bin(frequency, true), layout, length, mirror)
+    expect_slots(places.bin(frequency, :positive), layout, length, frequency)
+    expect_slots(places.bin(frequency, :negative), layout, length, mirror)
   }
 }

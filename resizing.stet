@@ -1,11 +1,11 @@
 // Pads and trims a spectrum at its highest frequencies.
 
-import ./converting { convert_shared, converted_bin }
+import ./converting { converted_bin, copy_dc, source_of, specialize_input }
 import ./kernels { is_near }
 import ./layouts { Part }
 import ./model
 import ./pacing { Pace }
-import ./places { Frequency, Places }
+import ./places { Places, Side }
 import ./runs
 
 // Fills every slot of the output. If that `is_zeroed`, the padding is left as it is.
@@ -52,48 +52,69 @@ pub inline fn change_length<T: Float + Ordered>(
     }
   }
 
-  (real, imaginary) = from.dc().get(input)
-  to.dc().set(edit output, real, imaginary)
+  copy_dc(input, from, edit output, to)
   if to.length == 1 { return }
 
-  convert_shared(input, from, edit output, to, false, pace)
-  if not to.layout.is_half() { convert_shared(input, from, edit output, to, true, pace) }
-  if to.length > from.length and not is_zeroed {
-    clear_from(edit output, to, max(from.highest(), 1), false)
-    if not to.layout.is_half() { clear_from(edit output, to, max(from.highest(), 1), true) }
-  }
+  specialize_input(from.layout, () => {
+    resize_side(input, from, edit output, to, :positive, is_zeroed, pace)
+    if not to.layout.is_half() {
+      resize_side(input, from, edit output, to, :negative, is_zeroed, pace)
+    }
 
-  if from.length > 1 { resize_highest(input, from, edit output, to) }
+    if from.length > 1 { resize_highest(input, from, edit output, to) }
+  })
 }
 
-// Zeroes the frequencies from `lowest` up, or their negatives.
-inline fn clear_from<T: Float + Ordered>(
+// Converts one side's inner bins that both lengths have, and zeroes any padding above them.
+inline fn resize_side<T: Float + Ordered>(
+  input: [T],
+  from: Places,
   edit output: [T],
   to: Places,
-  lowest: Frequency,
-  is_negative: Bool,
+  side: Side,
+  is_zeroed: Bool,
+  pace: any Pace,
 ) {
-  proved require output.size == to.size(),
-    1 <= lowest <= to.highest(),
-    not (is_negative and to.layout.is_half())
+  proved require input.size == from.size(), output.size == to.size()
+  proved require to.length > 1, not (side is :negative and to.layout.is_half())
 
   claim every bin in 0..to.length {
     every part: Part {
       if to.layout.slot(to.length, bin, part) is some(slot) {
-        frequency = if is_negative { to.length - bin } else { bin }
+        frequency = if side is :negative { to.length - bin } else { bin }
         identical(
           output[slot],
-          if lowest <= frequency <= to.highest() { T(0) } else { (old output)[slot] },
+          if 0 < frequency < min(from.highest(), to.highest()) {
+            old_bin = if side is :negative { from.length - frequency } else { frequency }
+            model.converted_number(input, from.layout, to.layout, from.length, old_bin, part)
+          } else if 0 < frequency <= to.highest() and to.length > from.length and not is_zeroed {
+            T(0)
+          } else {
+            (old output)[slot]
+          },
         )
       }
     }
   }
 
-  runs.clear(
-    edit output,
-    to.run(is_negative).portion(to.highest() - lowest, is_last: not is_negative),
-  )
-  to.highest_bin(is_negative).set(edit output, T(0), T(0))
+  source = source_of(side, from.layout, to.layout)
+  (given, wanted) = (from.run(source.side), to.run(side))
+  kept = min(given.count, wanted.count)
+  if kept > 0 {
+    runs.transfer(
+      input,
+      given.lowest(kept, source.side),
+      edit output,
+      wanted.lowest(kept, side),
+      source.change,
+      pace,
+    )
+  }
+
+  if to.length > from.length and not is_zeroed {
+    runs.clear(edit output, wanted.highest(wanted.count - kept, side))
+    to.highest_bin(side).set(edit output, T(0), T(0))
+  }
 }
 
 // Writes the highest frequency that both lengths have, and its negative. The layouts may differ.
@@ -125,8 +146,8 @@ inline fn resize_highest<T: Float + Ordered>(
   highest = shorter >> 1
   is_nyquist = shorter & 1 == 0
   is_padding = to.length > from.length
-  (real, imaginary) = converted_bin(input, from, to.layout, highest, false)
-  above = to.bin(highest, false)
+  (real, imaginary) = converted_bin(input, from, to.layout, highest, :positive)
+  above = to.bin(highest, :positive)
 
   if to.layout.is_half() {
     // A real signal's Nyquist is real.
@@ -139,8 +160,8 @@ inline fn resize_highest<T: Float + Ordered>(
     return
   }
 
-  (real_below, imaginary_below) = converted_bin(input, from, to.layout, highest, true)
-  below = to.bin(highest, true)
+  (real_below, imaginary_below) = converted_bin(input, from, to.layout, highest, :negative)
+  below = to.bin(highest, :negative)
   if not is_nyquist {
     above.set(edit output, real, imaginary)
     below.set(edit output, real_below, imaginary_below)
@@ -168,7 +189,7 @@ pub inline fn survives_halving<T: Float + Ordered>(
 ) -> Bool {
   require not places.is_odd()
 
-  nyquist = input[places.highest_bin(false).real]
+  nyquist = input[places.highest_bin(:positive).real]
   half = nyquist / 2
   is_near(half + half, nyquist, tolerance) or nyquist.is_nan()
 }

@@ -36,14 +36,10 @@ pub inline fn transfer<T: Float + Ordered>(
   }
 
   if from.parts is :interleaved {
-    if to.parts is not :interleaved {
-      pace.deinterleave(pairs_of(input, from), edit output, to, changes)
-    } else if change.reverse or change.negate {
+    if to.parts is :interleaved {
       pace.copy_pairs(pairs_of(input, from), edit output, to, change)
     } else {
-      // `copy_pairs` would do, but its rows can't be in step with the cache where pairs begin at an
-      // odd slot. In a compact layout that measured up to half as slow again.
-      pace.copy_line(pairs_of(input, from), edit pairs_of(edit output, to), to.real_start, change)
+      pace.deinterleave(pairs_of(input, from), edit output, to, changes)
     }
   } else if to.parts is :interleaved {
     pace.interleave(input, from, edit output, to, changes)

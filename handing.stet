@@ -3,31 +3,30 @@
 import ./converting
 import ./layouts { Part }
 import ./model
-import ./pacing { Pace }
+import ./pacing { Pace, is_ready }
 import ./places { Frequency, Places }
 import ./resizing
 import ./runs
 
-// Fills every slot of the output. If that `is_zeroed`, the padding isn't cleared again. The caller
-// has to check first that converting and resizing would be allowed.
+// Fills every slot of the output. The caller has to check first that converting and resizing would
+// be allowed.
 pub inline fn hand_over<T: Float + Ordered>(
   input: [T],
   from: Places,
   edit output: [T],
   to: Places,
   factor: T,
-  is_zeroed: Bool,
   pace: any Pace,
 ) {
   proved require input.size == from.size(), output.size == to.size(), factor > 0, factor.is_finite()
-  proved require not is_zeroed or every slot in 0..output.size { identical(output[slot], T(0)) }
+  proved require is_ready(output, pace)
 
   claim model.is_hand_over(input, from.layout, from.length, output, to.layout, to.length, factor)
 
   if to.length == from.length {
     converting.convert(input, from, edit output, to, pace)
   } else {
-    resizing.change_length(input, from, edit output, to, is_zeroed, pace)
+    resizing.change_length(input, from, edit output, to, pace)
   }
 
   if factor == 1 {
@@ -53,12 +52,11 @@ pub inline fn hand_over_frames<T: Float + Ordered>(
   edit output: [T],
   to: Places,
   factor: T,
-  is_zeroed: Bool,
   pace: any Pace,
 ) {
   proved require input.size == count * from.size(), output.size == count * to.size()
   proved require factor > 0, factor.is_finite()
-  proved require not is_zeroed or every slot in 0..output.size { identical(output[slot], T(0)) }
+  proved require is_ready(output, pace)
 
   claim model.are_handed_over(
     input, count, from.layout, from.length, output, to.layout, to.length, factor,
@@ -83,7 +81,7 @@ pub inline fn hand_over_frames<T: Float + Ordered>(
     }
 
     frame = input.chunk(number, size)
-    hand_over(frame, from, edit output.chunk(number, new_size), to, factor, is_zeroed, pace)
+    hand_over(frame, from, edit output.chunk(number, new_size), to, factor, pace)
   }
 }
 

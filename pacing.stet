@@ -8,6 +8,10 @@ import ./places { Run, imaginaries_of, pairs_of, reals_of }
 // A way to run each of the vector loops. It's a trait so that the calls which never use threads
 // can be proved not to allocate, and don't link the threads' runtime into a program.
 pub trait Pace {
+  // Whether the output is a new list of zeros, whose padding needn't be cleared. That goes with the
+  // pace because threads allocate, so they're used by just the calls that allocate their output.
+  has_zeroed_output(self) -> Bool
+
   copy_line<T: Float + Ordered>(self, from: [T], edit to: [T], alignment_hint: Int, change: Change)
     require from.size == to.size
     claim every i in 0..to.size { identical(to[i], line_item(from, i, change)) }
@@ -75,11 +79,19 @@ pub trait Pace {
     claim result == kernels.mirrors_pairs(a, b, tolerance)
 }
 
+// Whether an output is as the pace expects to find it.
+pub spec fn is_ready<T: Float + Ordered>(output: [T], pace: any Pace) -> Bool {
+  not pace.has_zeroed_output() or every slot in 0..output.size { identical(output[slot], T(0)) }
+}
+
+// The pace of the calls that fill a caller's buffer.
 pub data AtOnce {}
 
 const block_size = 1024  // This many pairs stay in the nearest cache.
 
 pub AtOnce is Pace {
+  inline fn has_zeroed_output(self) -> Bool { false }
+
   inline fn copy_line<T: Float + Ordered>(
     self,
     from: [T],

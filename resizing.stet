@@ -4,28 +4,28 @@ import ./converting { converted_bin, copy_dc, source_of, specialize_input }
 import ./kernels { is_near }
 import ./layouts { Part }
 import ./model
-import ./pacing { Pace }
+import ./pacing { Pace, is_ready }
 import ./places { Places, Side }
 import ./runs
 
-// Fills every slot of the output. If that `is_zeroed`, the padding is left as it is.
+// Fills every slot of an output that has the input's layout.
 pub inline fn resize<T: Float + Ordered>(
   input: [T],
   from: Places,
   edit output: [T],
   to: Places,
-  is_zeroed: Bool,
   pace: any Pace,
 ) {
   proved require from.layout == to.layout, input.size == from.size(), output.size == to.size()
-  proved require not is_zeroed or every slot in 0..output.size { identical(output[slot], T(0)) }
+  proved require is_ready(output, pace)
 
   claim model.is_resizing(input, from.layout, from.length, output, to.length)
 
+  // `converting.convert` would give the same numbers, but takes twice as long at length 64.
   if to.length == from.length {
     output.copy_from(input)
   } else {
-    change_length(input, from, edit output, to, is_zeroed, pace)
+    change_length(input, from, edit output, to, pace)
   }
 }
 
@@ -35,11 +35,10 @@ pub inline fn change_length<T: Float + Ordered>(
   from: Places,
   edit output: [T],
   to: Places,
-  is_zeroed: Bool,
   pace: any Pace,
 ) {
   proved require input.size == from.size(), output.size == to.size(), to.length != from.length
-  proved require not is_zeroed or every slot in 0..output.size { identical(output[slot], T(0)) }
+  proved require is_ready(output, pace)
 
   claim every bin in 0..to.length {
     every part: Part {
@@ -56,10 +55,8 @@ pub inline fn change_length<T: Float + Ordered>(
   if to.length == 1 { return }
 
   specialize_input(from.layout, () => {
-    resize_side(input, from, edit output, to, :positive, is_zeroed, pace)
-    if not to.layout.is_half() {
-      resize_side(input, from, edit output, to, :negative, is_zeroed, pace)
-    }
+    resize_side(input, from, edit output, to, :positive, pace)
+    if not to.layout.is_half() { resize_side(input, from, edit output, to, :negative, pace) }
 
     if from.length > 1 { resize_highest(input, from, edit output, to) }
   })
@@ -72,12 +69,12 @@ inline fn resize_side<T: Float + Ordered>(
   edit output: [T],
   to: Places,
   side: Side,
-  is_zeroed: Bool,
   pace: any Pace,
 ) {
   proved require input.size == from.size(), output.size == to.size()
   proved require to.length > 1, not (side is :negative and to.layout.is_half())
 
+  spec needs_zeros = to.length > from.length and not pace.has_zeroed_output()
   claim every bin in 0..to.length {
     every part: Part {
       if to.layout.slot(to.length, bin, part) is some(slot) {
@@ -87,7 +84,7 @@ inline fn resize_side<T: Float + Ordered>(
           if 0 < frequency < min(from.highest(), to.highest()) {
             old_bin = if side is :negative { from.length - frequency } else { frequency }
             model.converted_number(input, from.layout, to.layout, from.length, old_bin, part)
-          } else if 0 < frequency <= to.highest() and to.length > from.length and not is_zeroed {
+          } else if 0 < frequency <= to.highest() and needs_zeros {
             T(0)
           } else {
             (old output)[slot]
@@ -111,7 +108,7 @@ inline fn resize_side<T: Float + Ordered>(
     )
   }
 
-  if to.length > from.length and not is_zeroed {
+  if to.length > from.length and not pace.has_zeroed_output() {
     runs.clear(edit output, wanted.highest(wanted.count - kept, side))
     to.highest_bin(side).set(edit output, T(0), T(0))
   }

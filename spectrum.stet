@@ -178,14 +178,7 @@ pub fn resize<T: Float + Ordered>(
   source = Places(layout, length)
   check_nyquist(input, source, layout, new_length, tolerance)
   var output = List.filled(layout.size(new_length), T(0))
-  resizing.resize(
-    input,
-    source,
-    edit output,
-    Places(layout, new_length),
-    is_zeroed: true,
-    pace: Threaded {},
-  )
+  resizing.resize(input, source, edit output, Places(layout, new_length), Threaded {})
   output
 }
 
@@ -213,14 +206,7 @@ pub fn resize_into<T: Float + Ordered>(
   check_output(output, layout, new_length)
   source = Places(layout, length)
   check_nyquist(input, source, layout, new_length, tolerance)
-  resizing.resize(
-    input,
-    source,
-    edit output,
-    Places(layout, new_length),
-    is_zeroed: false,
-    pace: AtOnce {},
-  )
+  resizing.resize(input, source, edit output, Places(layout, new_length), AtOnce {})
 }
 
 // Returns the spectrum of the same wave at the same level, in another convention and at another
@@ -260,7 +246,7 @@ pub fn hand_over<T: Float + Ordered>(
   check_nyquist(input, source, to.layout, new_length, tolerance)
   factor = hand_over_factor<T>(from.scale, length, to.scale, new_length)
   var output = List.filled(to.layout.size(new_length), T(0))
-  handing.hand_over(input, source, edit output, target, factor, is_zeroed: true, pace: Threaded {})
+  handing.hand_over(input, source, edit output, target, factor, Threaded {})
   output
 }
 
@@ -297,7 +283,7 @@ pub fn hand_over_into<T: Float + Ordered>(
   check_output(output, to.layout, new_length)
   check_nyquist(input, source, to.layout, new_length, tolerance)
   factor = hand_over_factor<T>(from.scale, length, to.scale, new_length)
-  handing.hand_over(input, source, edit output, target, factor, is_zeroed: false, pace: AtOnce {})
+  handing.hand_over(input, source, edit output, target, factor, AtOnce {})
 }
 
 // Hands over a spectrogram, which is any number of frames back to back, each laid out by itself.
@@ -345,16 +331,7 @@ pub fn hand_over_frames<T: Float + Ordered>(
 
   // A size that overflows is one that no list could hold.
   var output = List.filled(count.checked_mul(to.layout.size(new_length)) else out_of_memory(), T(0))
-  handing.hand_over_frames(
-    input,
-    count,
-    source,
-    edit output,
-    target,
-    factor,
-    is_zeroed: true,
-    pace: Threaded {},
-  )
+  handing.hand_over_frames(input, count, source, edit output, target, factor, Threaded {})
   output
 }
 
@@ -407,16 +384,7 @@ pub fn hand_over_frames_into<T: Float + Ordered>(
   factor = scales.factor<T>(from.scale, length, to.scale, new_length) else fail :bad_scale
   (source, target) = (Places(from.layout, length), Places(to.layout, new_length))
   check_frames(input, count, source, to.layout, new_length, tolerance, AtOnce {})
-  handing.hand_over_frames(
-    input,
-    count,
-    source,
-    edit output,
-    target,
-    factor,
-    is_zeroed: false,
-    pace: AtOnce {},
-  )
+  handing.hand_over_frames(input, count, source, edit output, target, factor, AtOnce {})
 }
 
 // Returns the factor that a hand-over multiplies by, which is

@@ -11,9 +11,12 @@ import ./places { Run, imaginaries_of, pairs_of, reals_of }
 // A piece's size is in floats, and is even so that no pair is cut.
 pub type PieceSize = Size where it > 0 and it % 2 == 0
 
+// The pace of the calls that return a new list.
 pub data Threaded { piece_size: PieceSize = 1 << 15 }
 
 pub Threaded is Pace {
+  inline fn has_zeroed_output(self) -> Bool { true }
+
   fn copy_line<T: Float + Ordered>(
     self,
     from: [T],

@@ -28,7 +28,7 @@ test "resizing in pieces agrees with the plain version" {
   input = plain.store(samples.mirrored<F64>(length), layout)
   var output = List.filled(layout.size(new_length), 0.0)
   (from, to) = (Places(layout, length), Places(layout, new_length))
-  resizing.resize(input, from, edit output, to, is_zeroed: true, pace: each_pace())
+  resizing.resize(input, from, edit output, to, each_pace())
   expect bits(output) == bits(plain.resize(input, layout, length, new_length))
 }
 
@@ -38,7 +38,7 @@ test "handing over in pieces agrees with the plain version" {
   for to in Layout.all().filter(layout => layout.bins is :centered | :half_tucked) {
     var output = List.filled(to.size(new_length), F32(0))
     (source, target) = (Places(from, 113), Places(to, new_length))
-    handing.hand_over(input, source, edit output, target, 0.3, is_zeroed: true, pace: pace)
+    handing.hand_over(input, source, edit output, target, 0.3, pace)
     resized = plain.resize(plain.convert(input, from, to, 113), to, 113, new_length)
     expect bits(output) == bits(resized.map(x => x * 0.3))
   }

@@ -2,6 +2,17 @@
 
 part of identifying
 
+// Two lengths may not tell layouts apart either, or rules if they're close.
+pub type ConventionIdentity = one(Convention) | several(List<Convention>) | unknown
+
+pub spec fn conventions_in(identity: ConventionIdentity) -> [Convention] {
+  match identity {
+    :one(found) => [found]
+    :several(all) => all
+    :unknown => []
+  }
+}
+
 // What a routine made of the test signal at two lengths.
 pub data Outputs<T> { first: [T], first_length: Length, second: [T], second_length: Length }
 

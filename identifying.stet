@@ -13,6 +13,18 @@ import ./scales { Convention, Rule, Scale, is_positive_and_finite }
 // A layout that fits, and how many times larger the routine's numbers are than an unscaled DFT's.
 pub data Match { layout: Layout, gain: F64 }
 
+// Layouts can coincide at one length and differ at another, so `several` means that this length
+// can't tell them apart.
+pub type Identity = one(Match) | several(List<Match>) | unknown
+
+pub spec fn matches_in(identity: Identity) -> [Match] {
+  match identity {
+    :one(found) => [found]
+    :several(all) => all
+    :unknown => []
+  }
+}
+
 type Impulse { time: Size, height: F64 }
 
 // The test signal is three impulses, so its spectrum is known without a transform. The first keeps

@@ -3,6 +3,7 @@
 // judges.
 
 import ./layouts { Layout, Length, Part }
+import ./problems { Problem, RefusedFrame }
 import ./scales { Rule, Scale }
 
 // The bin of the opposite frequency.
@@ -347,6 +348,53 @@ pub spec fn can_hand_over_frames<T: Float + Ordered>(
   count * from.size(length) <= input.size and every index in 0..count {
     can_hand_over(frame(input, from, length, index), from, length, to, new_length, tolerance)
   }
+}
+
+// Whether the spectrum's numbers can't be handed over, and this is why.
+pub spec fn is_reason<T: Float + Ordered>(
+  reason: Problem,
+  input: [T],
+  from: Layout,
+  length: Length,
+  to: Layout,
+  new_length: Length,
+  tolerance: T,
+) -> Bool {
+  require input.size == from.size(length)
+
+  if can_hand_over(input, from, length, to, new_length, tolerance) { return false }
+  if not can_convert(input, from, to, length, tolerance) {
+    return reason is :not_mirrored(bin) and is_first_unmirrored(input, from, length, bin, tolerance)
+  }
+
+  if is_mirrored_at(input, from, length, length / 2, tolerance) {
+    reason is :nyquist_too_small
+  } else {
+    reason is :not_mirrored(bin) and bin == length / 2
+  }
+}
+
+// Whether this is the first frame that can't be handed over, and its reason.
+pub spec fn is_first_refused<T: Float + Ordered>(
+  refused: RefusedFrame,
+  input: [T],
+  from: Layout,
+  length: Length,
+  to: Layout,
+  new_length: Length,
+  tolerance: T,
+) -> Bool {
+  (refused.number + 1) * from.size(length) <= input.size
+    and can_hand_over_frames(input, refused.number, from, length, to, new_length, tolerance)
+    and is_reason(
+      refused.reason,
+      frame(input, from, length, refused.number),
+      from,
+      length,
+      to,
+      new_length,
+      tolerance,
+    )
 }
 
 pub spec fn gain(scale: Scale, length: Length) -> F64 {

@@ -1,15 +1,22 @@
 // Converts frequency spectra among full, centered and half-length layouts.
+//
+// This file has the public calls and their claims. Each call makes all its checks, which are in
+// checks.stet, before it allocates or writes anything. The claims' words are defined in model.stet.
 
 pub module
 
+import ./checks {
+  check_fold, check_frames, check_input, check_mirror, check_nyquist, check_output,
+  check_relative_tolerance, check_tolerance, count_frames,
+}
 import ./converting
 import ./handing
 import ./identifying
 import ./layouts
-import ./mirroring
 import ./model
-import ./pacing { AtOnce, Pace }
+import ./pacing { AtOnce }
 import ./places { Places }
+import ./problems
 import ./resizing
 import ./scales
 import ./threading { Threaded }
@@ -24,71 +31,14 @@ pub type Rule = scales.Rule
 pub type Scale = scales.Scale
 pub type Convention = scales.Convention
 pub type Match = identifying.Match
-
-// Layouts can coincide at one length and differ at another, so `several` means that this length
-// can't tell them apart.
-pub type Identity = one(Match) | several(List<Match>) | unknown
-
-// Two lengths may not tell layouts apart either, or rules if they're close.
-pub type ConventionIdentity = one(Convention) | several(List<Convention>) | unknown
-
-pub type Problem =
-  | wrong_input_size(Sizes)
-  | wrong_output_size(Sizes)
-  | bad_tolerance
-  | not_mirrored(Size)  // It holds the lowest bin that's at fault.
-  | nyquist_too_small
-  | bad_scale
-
-// Sizes in floats.
-pub data Sizes { expected: Size, actual: Size }
-
-Problem is Shown {
-  fn text(self) -> Text {
-    match self {
-      :wrong_input_size(sizes) =>
-        "the input has {sizes.actual} floats, and should have {sizes.expected}"
-      :wrong_output_size(sizes) =>
-        "the output has {sizes.actual} floats, and should have {sizes.expected}"
-      :bad_tolerance => "the tolerance is negative, isn't a number, or is a relative one above 0.5"
-      :not_mirrored(bin) => "bin {bin} isn't mirrored within the tolerance"
-      :nyquist_too_small =>
-        "the Nyquist value is too small to halve exactly, so padding needs a tolerance"
-      :bad_scale => "a constant isn't positive and finite, or the factor isn't a normal float"
-    }
-  }
-}
-
-// Why a spectrogram was refused. The first of these that applies is the one that's given.
-pub type FramesProblem =
-  | partial_frame(InputSizes)
-  | bad_tolerance
-  | wrong_output_size(OutputSizes)
-  | bad_scale
-  | refused_frame(RefusedFrame)
-
-// Sizes in floats.
-pub data InputSizes { input: Size, frame: Size }
-
-// Sizes in floats. Many frames at a long new length can need more than a Size holds.
-pub data OutputSizes { expected: i128, actual: Size }
-
-// A frame's number counts from 0, and its reason is what `hand_over` would say of it.
-pub data RefusedFrame { number: Size, reason: Problem }
-
-FramesProblem is Shown {
-  fn text(self) -> Text {
-    match self {
-      :partial_frame(sizes) =>
-        "the input has {sizes.input} floats, which isn't a whole number of frames of {sizes.frame}"
-      :bad_tolerance => "{Problem.bad_tolerance}"
-      :wrong_output_size(sizes) =>
-        "the output has {sizes.actual} floats, and should have {sizes.expected}"
-      :bad_scale => "{Problem.bad_scale}"
-      :refused_frame(frame) => "frame {frame.number}: {frame.reason}"
-    }
-  }
-}
+pub type Identity = identifying.Identity
+pub type ConventionIdentity = identifying.ConventionIdentity
+pub type Problem = problems.Problem
+pub type Sizes = problems.Sizes
+pub type FramesProblem = problems.FramesProblem
+pub type InputSizes = problems.InputSizes
+pub type OutputSizes = problems.OutputSizes
+pub type RefusedFrame = problems.RefusedFrame
 
 // Returns the same spectrum in another layout. `length` is the signal's, since a half layout's size
 // doesn't always tell it.
@@ -114,9 +64,11 @@ pub fn convert<T: Float + Ordered>(
   claim if succeeds { model.is_conversion(input, from, result, to, length) }
   claim never panics
 
-  check_input(input, from, length, tolerance)  // A wrong length mustn't get as far as allocating.
+  check_input(input, from, length, tolerance)
+  (source, target) = (Places(from, length), Places(to, length))
+  check_fold(input, source, to, tolerance, Threaded {})
   var output = List.filled(to.size(length), T(0))
-  check_and_convert(input, from, edit output, to, length, tolerance, Threaded {})
+  converting.convert(input, source, edit output, target, Threaded {})
   output
 }
 
@@ -146,7 +98,9 @@ pub fn convert_into<T: Float + Ordered>(
 
   check_input(input, from, length, tolerance)
   check_output(output, to, length)
-  check_and_convert(input, from, edit output, to, length, tolerance, AtOnce {})
+  (source, target) = (Places(from, length), Places(to, length))
+  check_fold(input, source, to, tolerance, AtOnce {})
+  converting.convert(input, source, edit output, target, AtOnce {})
 }
 
 // Returns the spectrum padded with zeros or trimmed to `new_length`, in the same layout. Both
@@ -235,7 +189,7 @@ pub fn hand_over<T: Float + Ordered>(
 
   claim if is_well_formed and not can_move {
     fails problem
-      and is_reason(problem, input, from.layout, length, to.layout, new_length, tolerance)
+      and model.is_reason(problem, input, from.layout, length, to.layout, new_length, tolerance)
   }
 
   claim never panics
@@ -318,7 +272,7 @@ pub fn hand_over_frames<T: Float + Ordered>(
   claim never (fails :wrong_output_size(_))
   claim (fails :bad_scale) == (is_well_formed and scaling is none)
   claim if fails :refused_frame(refused) {
-    is_first_refused(refused, input, from.layout, length, to.layout, new_length, tolerance)
+    model.is_first_refused(refused, input, from.layout, length, to.layout, new_length, tolerance)
   }
 
   claim never panics
@@ -367,7 +321,7 @@ pub fn hand_over_frames_into<T: Float + Ordered>(
   claim (fails :wrong_output_size(_)) == (is_whole and tolerance >= 0 and not has_room)
   claim (fails :bad_scale) == (is_well_formed and scaling is none)
   claim if fails :refused_frame(refused) {
-    is_first_refused(refused, input, from.layout, length, to.layout, new_length, tolerance)
+    model.is_first_refused(refused, input, from.layout, length, to.layout, new_length, tolerance)
   }
 
   claim if fails { identical(output, old output) }
@@ -466,7 +420,7 @@ pub fn identify<T: Float + Ordered>(
 
   // A layout is only named if it fits, at the gain that's given with it.
   claim if succeeds {
-    every found in matches_in(result) {
+    every found in identifying.matches_in(result) {
       identifying.is_right(found, observed, length, relative_tolerance)
     }
   }
@@ -476,7 +430,7 @@ pub fn identify<T: Float + Ordered>(
     every layout: Layout {
       every gain: F64 {
         if identifying.fits_at(observed, layout, length, gain, relative_tolerance) {
-          any found in matches_in(result) { found.layout == layout }
+          any found in identifying.matches_in(result) { found.layout == layout }
         }
       }
     }
@@ -514,14 +468,22 @@ pub fn identify_convention<T: Float + Ordered>(
   // preferred.
   spec both = identifying.Outputs { first, first_length, second, second_length }
   claim if succeeds {
-    every found in conventions_in(result) { identifying.is_best(found, both, relative_tolerance) }
+    every found in identifying.conventions_in(result) {
+      identifying.is_best(found, both, relative_tolerance)
+    }
   }
 
   // No layout and rule that fit with any constant are left out, so there's never a guess.
   claim if succeeds {
     every layout: Layout {
       every rule: Rule {
-        identifying.is_covered(conventions_in(result), both, layout, rule, relative_tolerance)
+        identifying.is_covered(
+          identifying.conventions_in(result),
+          both,
+          layout,
+          rule,
+          relative_tolerance,
+        )
       }
     }
   }
@@ -536,186 +498,4 @@ pub fn identify_convention<T: Float + Ordered>(
     1 => :one(all[0])
     else => :several(all)
   }
-}
-
-spec fn matches_in(identity: Identity) -> [Match] {
-  match identity {
-    :one(found) => [found]
-    :several(all) => all
-    :unknown => []
-  }
-}
-
-spec fn conventions_in(identity: ConventionIdentity) -> [Convention] {
-  match identity {
-    :one(found) => [found]
-    :several(all) => all
-    :unknown => []
-  }
-}
-
-// Whether the spectrum's numbers can't be handed over, and this is why.
-spec fn is_reason<T: Float + Ordered>(
-  reason: Problem,
-  input: [T],
-  from: Layout,
-  length: Length,
-  to: Layout,
-  new_length: Length,
-  tolerance: T,
-) -> Bool {
-  require input.size == from.size(length)
-
-  if model.can_hand_over(input, from, length, to, new_length, tolerance) { return false }
-  if not model.can_convert(input, from, to, length, tolerance) {
-    return reason is :not_mirrored(bin)
-      and model.is_first_unmirrored(input, from, length, bin, tolerance)
-  }
-
-  if model.is_mirrored_at(input, from, length, length / 2, tolerance) {
-    reason is :nyquist_too_small
-  } else {
-    reason is :not_mirrored(bin) and bin == length / 2
-  }
-}
-
-// Whether this is the first frame that can't be handed over, and its reason.
-spec fn is_first_refused<T: Float + Ordered>(
-  refused: RefusedFrame,
-  input: [T],
-  from: Layout,
-  length: Length,
-  to: Layout,
-  new_length: Length,
-  tolerance: T,
-) -> Bool {
-  (refused.number + 1) * from.size(length) <= input.size
-    and model.can_hand_over_frames(input, refused.number, from, length, to, new_length, tolerance)
-    and is_reason(
-      refused.reason,
-      model.frame(input, from, length, refused.number),
-      from,
-      length,
-      to,
-      new_length,
-      tolerance,
-    )
-}
-
-inline fn check_and_convert<T: Float + Ordered>(
-  input: [T],
-  from: Layout,
-  edit output: [T],
-  to: Layout,
-  length: Length,
-  tolerance: T,
-  pace: any Pace,
-) fails Problem {
-  source = Places(from, length)
-  check_fold(input, source, to, tolerance, pace)
-  converting.convert(input, source, edit output, Places(to, length), pace)
-}
-
-inline fn check_input<T: Float + Ordered>(input: [T], layout: Layout, length: Length, tolerance: T)
-    fails Problem {
-  expected = layout.size(length)
-  if input.size != expected {
-    fail :wrong_input_size(Sizes { expected, actual: input.size })
-  }
-
-  check_tolerance(tolerance)
-}
-
-inline fn check_output<T>(output: [T], layout: Layout, length: Length) fails Problem {
-  expected = layout.size(length)
-  if output.size != expected {
-    fail :wrong_output_size(Sizes { expected, actual: output.size })
-  }
-}
-
-inline fn count_frames<T>(input: [T], layout: Layout, length: Length) -> Size fails FramesProblem {
-  frame_size = layout.size(length)
-  if input.size % frame_size != 0 {
-    fail :partial_frame(InputSizes { input: input.size, frame: frame_size })
-  }
-
-  input.size / frame_size
-}
-
-// Fails at the first frame that a hand-over would refuse for the numbers that it holds.
-inline fn check_frames<T: Float + Ordered>(
-  input: [T],
-  count: Size,
-  from: Places,
-  to: Layout,
-  new_length: Length,
-  tolerance: T,
-  pace: any Pace,
-) fails FramesProblem {
-  proved require input.size == count * from.size(), tolerance >= 0
-
-  claim succeeds
-    == model.can_hand_over_frames(input, count, from.layout, from.length, to, new_length, tolerance)
-  claim if fails {
-    fails :refused_frame(refused)
-      and is_first_refused(refused, input, from.layout, from.length, to, new_length, tolerance)
-  }
-
-  for number in 0..count {
-    invariant model.can_hand_over_frames(
-      input, number, from.layout, from.length, to, new_length, tolerance,
-    )
-
-    frame = input.chunk(number, from.layout.size(from.length))
-    {
-      check_fold(frame, from, to, tolerance, pace)
-      check_nyquist(frame, from, to, new_length, tolerance)
-    } catch reason {
-      fail :refused_frame(RefusedFrame { number, reason })
-    }
-  }
-}
-
-inline fn check_fold<T: Float + Ordered>(
-  input: [T],
-  from: Places,
-  to: Layout,
-  tolerance: T,
-  pace: any Pace,
-) fails Problem {
-  if converting.folds(from.layout, to) { check_mirror(input, from, tolerance, pace) }
-}
-
-inline fn check_mirror<T: Float + Ordered>(input: [T], places: Places, tolerance: T, pace: any Pace)
-    fails Problem {
-  if mirroring.first_unmirrored_bin(input, places, tolerance, pace) is some(bin) {
-    fail :not_mirrored(bin)
-  }
-}
-
-// Fails if `to` is a half layout, and padding in it would lose more of the input's Nyquist value
-// than the tolerance.
-inline fn check_nyquist<T: Float + Ordered>(
-  input: [T],
-  places: Places,
-  to: Layout,
-  new_length: Length,
-  tolerance: T,
-) fails Problem {
-  if not to.is_half() or places.is_odd() or new_length <= places.length { return }
-  if not mirroring.is_highest_mirrored(input, places, tolerance) {
-    fail :not_mirrored(places.highest())
-  }
-
-  if not resizing.survives_halving(input, places, tolerance) { fail :nyquist_too_small }
-}
-
-inline fn check_tolerance<T: Float + Ordered>(tolerance: T) fails Problem {
-  if tolerance.is_nan() or tolerance < 0 { fail :bad_tolerance }
-}
-
-// With much more room than this, a silent or negated output would fit.
-fn check_relative_tolerance(tolerance: F64) fails Problem {
-  check_tolerance(tolerance)
-  if tolerance > 0.5 { fail :bad_tolerance }
 }

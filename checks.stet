@@ -6,7 +6,7 @@ import ./mirroring
 import ./model
 import ./pacing { Pace }
 import ./places { Places }
-import ./problems { FramesProblem, InputSizes, Problem, RefusedFrame, Sizes }
+import ./problems { FramesProblem, InputSizes, OutputSizes, Problem, RefusedFrame, Sizes }
 import ./resizing
 
 pub inline fn check_input<T: Float + Ordered>(
@@ -20,7 +20,7 @@ pub inline fn check_input<T: Float + Ordered>(
     fail :wrong_input_size(Sizes { expected, actual: input.size })
   }
 
-  check_tolerance(tolerance)
+  if is_bad_tolerance(tolerance) { fail :bad_tolerance }
 }
 
 pub inline fn check_output<T>(output: [T], layout: Layout, length: Length) fails Problem {
@@ -30,14 +30,28 @@ pub inline fn check_output<T>(output: [T], layout: Layout, length: Length) fails
   }
 }
 
-pub inline fn count_frames<T>(input: [T], layout: Layout, length: Length) -> Size
-    fails FramesProblem {
+// Like `check_input`, but for a spectrogram. Returns how many frames it has.
+pub inline fn check_spectrogram_input<T: Float + Ordered>(
+  input: [T],
+  layout: Layout,
+  length: Length,
+  tolerance: T,
+) -> Size fails FramesProblem {
   frame_size = layout.size(length)
   if input.size % frame_size != 0 {
     fail :partial_frame(InputSizes { input: input.size, frame: frame_size })
   }
 
+  if is_bad_tolerance(tolerance) { fail :bad_tolerance }
   input.size / frame_size
+}
+
+pub inline fn check_spectrogram_output<T>(output: [T], count: Size, layout: Layout, length: Length)
+    fails FramesProblem {
+  expected = i128(count) * layout.size(length)
+  if output.size != expected {
+    fail :wrong_output_size(OutputSizes { expected, actual: output.size })
+  }
 }
 
 // Fails at the first frame that a hand-over would refuse for the numbers that it holds.
@@ -76,6 +90,7 @@ pub inline fn check_frames<T: Float + Ordered>(
   }
 }
 
+// Fails if converting would fold a spectrum that isn't mirrored.
 pub inline fn check_fold<T: Float + Ordered>(
   input: [T],
   from: Places,
@@ -83,10 +98,11 @@ pub inline fn check_fold<T: Float + Ordered>(
   tolerance: T,
   pace: any Pace,
 ) fails Problem {
-  if converting.folds(from.layout, to) { check_mirror(input, from, tolerance, pace) }
+  if converting.folds(from.layout, to) { check_each_bin(input, from, tolerance, pace) }
 }
 
-pub inline fn check_mirror<T: Float + Ordered>(
+// Fails at the lowest bin that isn't mirrored.
+pub inline fn check_each_bin<T: Float + Ordered>(
   input: [T],
   places: Places,
   tolerance: T,
@@ -114,12 +130,11 @@ pub inline fn check_nyquist<T: Float + Ordered>(
   if not resizing.survives_halving(input, places, tolerance) { fail :nyquist_too_small }
 }
 
-pub inline fn check_tolerance<T: Float + Ordered>(tolerance: T) fails Problem {
-  if tolerance.is_nan() or tolerance < 0 { fail :bad_tolerance }
-}
-
 // With much more room than this, a silent or negated output would fit.
 pub fn check_relative_tolerance(tolerance: F64) fails Problem {
-  check_tolerance(tolerance)
-  if tolerance > 0.5 { fail :bad_tolerance }
+  if is_bad_tolerance(tolerance) or tolerance > 0.5 { fail :bad_tolerance }
+}
+
+inline fn is_bad_tolerance<T: Float + Ordered>(tolerance: T) -> Bool {
+  tolerance.is_nan() or tolerance < 0
 }

@@ -14,10 +14,8 @@ pub data Sizes { expected: Size, actual: Size }
 Problem is Shown {
   fn text(self) -> Text {
     match self {
-      :wrong_input_size(sizes) =>
-        "the input has {sizes.actual} floats, and should have {sizes.expected}"
-      :wrong_output_size(sizes) =>
-        "the output has {sizes.actual} floats, and should have {sizes.expected}"
+      :wrong_input_size(sizes) => wrong_size_message("input", sizes.expected, sizes.actual)
+      :wrong_output_size(sizes) => wrong_size_message("output", sizes.expected, sizes.actual)
       :bad_tolerance => "the tolerance is negative, isn't a number, or is a relative one above 0.5"
       :not_mirrored(bin) => "bin {bin} isn't mirrored within the tolerance"
       :nyquist_too_small =>
@@ -50,10 +48,13 @@ FramesProblem is Shown {
       :partial_frame(sizes) =>
         "the input has {sizes.input} floats, which isn't a whole number of frames of {sizes.frame}"
       :bad_tolerance => "{Problem.bad_tolerance}"
-      :wrong_output_size(sizes) =>
-        "the output has {sizes.actual} floats, and should have {sizes.expected}"
+      :wrong_output_size(sizes) => wrong_size_message("output", sizes.expected, sizes.actual)
       :bad_scale => "{Problem.bad_scale}"
       :refused_frame(frame) => "frame {frame.number}: {frame.reason}"
     }
   }
+}
+
+fn wrong_size_message(list_name: Str, expected: i128, actual: Size) -> Text {
+  "the {list_name} has {actual} floats, and should have {expected}"
 }

@@ -6,8 +6,8 @@
 pub module
 
 import ./checks {
-  check_fold, check_frames, check_input, check_mirror, check_nyquist, check_output,
-  check_relative_tolerance, check_tolerance, count_frames,
+  check_each_bin, check_fold, check_frames, check_input, check_nyquist, check_output,
+  check_relative_tolerance, check_spectrogram_input, check_spectrogram_output,
 }
 import ./converting
 import ./handing
@@ -97,7 +97,7 @@ pub fn convert_into<T: Float + Ordered>(
   claim never panics
 
   check_input(input, from, length, tolerance)
-  check_output(output, to, length)
+  check_output(output, to, length)  // `hand_over_into` says why it checks this after the fold.
   (source, target) = (Places(from, length), Places(to, length))
   check_fold(input, source, to, tolerance, AtOnce {})
   converting.convert(input, source, edit output, target, AtOnce {})
@@ -231,6 +231,8 @@ pub fn hand_over_into<T: Float + Ordered>(
   claim never allocates
   claim never panics
 
+  // Faults are reported in the order that the separate steps would meet them, and the buffer is
+  // resizing's. So the fold is deliberately checked before the buffer, unlike in `convert_into`.
   check_input(input, from.layout, length, tolerance)
   (source, target) = (Places(from.layout, length), Places(to.layout, new_length))
   check_fold(input, source, to.layout, tolerance, AtOnce {})
@@ -277,8 +279,7 @@ pub fn hand_over_frames<T: Float + Ordered>(
 
   claim never panics
 
-  count = count_frames(input, from.layout, length)
-  check_tolerance(tolerance) catch _ { fail :bad_tolerance }
+  count = check_spectrogram_input(input, from.layout, length, tolerance)
   factor = scales.factor<T>(from.scale, length, to.scale, new_length) else fail :bad_scale
   (source, target) = (Places(from.layout, length), Places(to.layout, new_length))
   check_frames(input, count, source, to.layout, new_length, tolerance, Threaded {})
@@ -328,13 +329,8 @@ pub fn hand_over_frames_into<T: Float + Ordered>(
   claim never allocates
   claim never panics
 
-  count = count_frames(input, from.layout, length)
-  check_tolerance(tolerance) catch _ { fail :bad_tolerance }
-  result_size = i128(count) * to.layout.size(new_length)
-  if output.size != result_size {
-    fail :wrong_output_size(OutputSizes { expected: result_size, actual: output.size })
-  }
-
+  count = check_spectrogram_input(input, from.layout, length, tolerance)
+  check_spectrogram_output(output, count, to.layout, new_length)
   factor = scales.factor<T>(from.scale, length, to.scale, new_length) else fail :bad_scale
   (source, target) = (Places(from.layout, length), Places(to.layout, new_length))
   check_frames(input, count, source, to.layout, new_length, tolerance, AtOnce {})
@@ -395,7 +391,7 @@ pub fn check_mirrored<T: Float + Ordered>(
   claim never panics
 
   check_input(input, layout, length, tolerance)
-  check_mirror(input, Places(layout, length), tolerance, AtOnce {})
+  check_each_bin(input, Places(layout, length), tolerance, AtOnce {})
 }
 
 // Returns the real signal that both ways of identifying know. For a complex routine, add

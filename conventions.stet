@@ -1,6 +1,13 @@
 // Works out a routine's layout and scale together, from its outputs at two lengths.
 
-part of identifying
+import ./layouts { Layout, Length }
+import ./model
+import ./scales { Convention, Rule, Scale }
+import ./searching { Exponent, dc_or_any_constant, nearest_power, power_of_two }
+import ./signal { known_spectrum }
+import ./fitting {
+  Trial, all_fit, closeness_is_fitting, dc_gain, fits_at, gain_by_dc, is_gain, lay_out,
+}
 
 // Two lengths may not tell layouts apart either, or rules if they're close.
 pub type ConventionIdentity = one(Convention) | several(List<Convention>) | unknown
@@ -80,7 +87,7 @@ pub spec fn is_covered<T: Float + Ordered>(
 }
 
 // Returns a convention for each layout and rule that fit both outputs.
-pub fn conventions<T: Float + Ordered>(outputs: Outputs<T>, tolerance: F64) -> List<Convention> {
+pub fn matches<T: Float + Ordered>(outputs: Outputs<T>, tolerance: F64) -> List<Convention> {
   claim every found in result { is_best(found, outputs, tolerance) }
   claim every layout: Layout {
     every rule: Rule { is_covered(result, outputs, layout, rule, tolerance) }
@@ -159,68 +166,4 @@ fn conventions_with<T: Float + Ordered>(
   }
 
   all
-}
-
-// These give all the powers of two that an F64 can hold.
-pub type Exponent = Int where -1074 <= it <= 1023
-
-pub fn power_of_two(exponent: Exponent) -> F64 {
-  claim is_gain(result)
-
-  F64.from_bits(
-    if exponent < -1022 { u64(1) << (exponent + 1074) } else { u64(exponent + 1023) << 52 }
-  )
-}
-
-proof fn powers_are_in_order(a: Exponent, b: Exponent) {
-  claim if a <= b { power_of_two(a) <= power_of_two(b) }
-}
-
-// Returns the exponent that's nearest to zero, of the powers of two that fit.
-fn nearest_power<T: Float + Ordered>(trials: [Trial<T>], rule: Rule) -> Exponent? {
-  claim if result is some(exponent) { all_fit(trials, rule, power_of_two(exponent)) }
-  claim every other: Exponent {
-    if all_fit(trials, rule, power_of_two(other)) {
-      result is some(exponent) and exponent.abs() <= other.abs()
-    }
-  }
-
-  var low = -1074, end = 1024, nearest: Exponent? = none
-  while low < end {
-    invariant -1074 <= low, end <= 1024
-    invariant if nearest is some(exponent) {
-      all_fit(trials, rule, power_of_two(exponent))
-        and (0 < low and end <= exponent or exponent < low and end <= 0)
-    }
-
-    invariant every other: Exponent {
-      if all_fit(trials, rule, power_of_two(other)) {
-        low <= other < end or nearest is some(exponent) and exponent.abs() <= other.abs()
-      }
-    }
-
-    decreases end - low
-
-    // Zero goes first, which leaves just one side of it to search.
-    middle: Exponent = if low <= 0 < end { 0 } else { low + (end - low) / 2 }
-    prove every other: Exponent {
-      (other > middle or power_of_two(other) <= power_of_two(middle))
-        and (other < middle or power_of_two(other) >= power_of_two(middle))
-    } by {
-      powers_are_in_order(other, middle)
-      powers_are_in_order(middle, other)
-    }
-
-    match judge_all(trials, rule, power_of_two(middle)) {
-      :too_low => low = middle + 1
-      :too_high => end = middle
-      :fits if middle == 0 => return 0
-      :fits => {
-        nearest = middle
-        if middle < 0 { low = middle + 1 } else { end = middle }
-      }
-    }
-  }
-
-  nearest
 }

@@ -9,6 +9,7 @@ import ./checks {
   check_each_bin, check_fold, check_frames, check_input, check_nyquist, check_output,
   check_relative_tolerance, check_spectrogram_input, check_spectrogram_output,
 }
+import ./conventions
 import ./converting
 import ./handing
 import ./identifying
@@ -19,7 +20,9 @@ import ./places { Places }
 import ./problems
 import ./resizing
 import ./scales
+import ./signal
 import ./threading { Threaded }
+import ./fitting
 
 pub type Layout = layouts.Layout
 pub type Bins = layouts.Bins
@@ -32,7 +35,7 @@ pub type Scale = scales.Scale
 pub type Convention = scales.Convention
 pub type Match = identifying.Match
 pub type Identity = identifying.Identity
-pub type ConventionIdentity = identifying.ConventionIdentity
+pub type ConventionIdentity = conventions.ConventionIdentity
 pub type Problem = problems.Problem
 pub type Sizes = problems.Sizes
 pub type FramesProblem = problems.FramesProblem
@@ -400,7 +403,7 @@ pub fn test_signal<T: Float + Ordered>(length: Length) -> List<T> {
   claim result.size == length
   claim never panics
 
-  identifying.test_signal<T>(length)
+  signal.test_signal<T>(length)
 }
 
 // Finds the layout of a routine, from the spectrum that it gave for `test_signal(length)`. The
@@ -425,7 +428,7 @@ pub fn identify<T: Float + Ordered>(
   claim if succeeds {
     every layout: Layout {
       every gain: F64 {
-        if identifying.fits_at(observed, layout, length, gain, relative_tolerance) {
+        if fitting.fits_at(observed, layout, length, gain, relative_tolerance) {
           any found in identifying.matches_in(result) { found.layout == layout }
         }
       }
@@ -462,10 +465,10 @@ pub fn identify_convention<T: Float + Ordered>(
 
   // A convention is only given if it fits both outputs, and its constant is the one that's
   // preferred.
-  spec both = identifying.Outputs { first, first_length, second, second_length }
+  spec both = conventions.Outputs { first, first_length, second, second_length }
   claim if succeeds {
-    every found in identifying.conventions_in(result) {
-      identifying.is_best(found, both, relative_tolerance)
+    every found in conventions.conventions_in(result) {
+      conventions.is_best(found, both, relative_tolerance)
     }
   }
 
@@ -473,8 +476,8 @@ pub fn identify_convention<T: Float + Ordered>(
   claim if succeeds {
     every layout: Layout {
       every rule: Rule {
-        identifying.is_covered(
-          identifying.conventions_in(result),
+        conventions.is_covered(
+          conventions.conventions_in(result),
           both,
           layout,
           rule,
@@ -487,8 +490,8 @@ pub fn identify_convention<T: Float + Ordered>(
   claim never panics
 
   check_relative_tolerance(relative_tolerance)
-  outputs = identifying.Outputs { first, first_length, second, second_length }
-  all = identifying.conventions(outputs, relative_tolerance)
+  outputs = conventions.Outputs { first, first_length, second, second_length }
+  all = conventions.matches(outputs, relative_tolerance)
   match all.size {
     0 => :unknown
     1 => :one(all[0])

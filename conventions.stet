@@ -1,13 +1,10 @@
 // Works out a routine's layout and scale together, from its outputs at two lengths.
 
+import ./fitting { Trial, all_fit, dc_gain, fits_at, is_multiplier }
 import ./layouts { Layout, Length }
 import ./model
 import ./scales { Convention, Rule, Scale }
 import ./searching { Exponent, dc_or_any_constant, nearest_power, power_of_two }
-import ./signal { known_spectrum }
-import ./fitting {
-  Trial, all_fit, closeness_is_fitting, dc_gain, fits_at, gain_by_dc, is_gain, lay_out,
-}
 
 // Two lengths may not tell layouts apart either, or rules if they're close.
 pub type ConventionIdentity = one(Convention) | several(List<Convention>) | unknown
@@ -34,13 +31,13 @@ pub spec fn fits_both<T: Float + Ordered>(
 
   first_gain = model.gain(Scale { constant, rule }, outputs.first_length)
   second_gain = model.gain(Scale { constant, rule }, outputs.second_length)
-  is_gain(constant)
+  is_multiplier(constant)
     and fits_at(outputs.first, layout, outputs.first_length, first_gain, tolerance)
     and fits_at(outputs.second, layout, outputs.second_length, second_gain, tolerance)
 }
 
 // Whether a convention fits, with the constant that's preferred for its layout and rule.
-pub spec fn is_best<T: Float + Ordered>(
+pub spec fn fits_with_preferred_constant<T: Float + Ordered>(
   found: Convention,
   outputs: Outputs<T>,
   tolerance: F64,
@@ -88,7 +85,7 @@ pub spec fn is_covered<T: Float + Ordered>(
 
 // Returns a convention for each layout and rule that fit both outputs.
 pub fn matches<T: Float + Ordered>(outputs: Outputs<T>, tolerance: F64) -> List<Convention> {
-  claim every found in result { is_best(found, outputs, tolerance) }
+  claim every found in result { fits_with_preferred_constant(found, outputs, tolerance) }
   claim every layout: Layout {
     every rule: Rule { is_covered(result, outputs, layout, rule, tolerance) }
   }
@@ -100,36 +97,19 @@ pub fn matches<T: Float + Ordered>(outputs: Outputs<T>, tolerance: F64) -> List<
 
   if candidates.is_empty() { return [] }
 
-  (first_known, second_known) = (known_spectrum(first_length), known_spectrum(second_length))
-  var first_expected = List.filled(first.size, 0.0), second_expected = List.filled(second.size, 0.0)
+  var trials = [Trial(first, first_length, tolerance), Trial(second, second_length, tolerance)]
   var all = List<Convention>()
   for done, layout in candidates {
-    invariant every found in all { is_best(found, outputs, tolerance) }
+    invariant trials[0].is_of(first, first_length, tolerance)
+    invariant trials[1].is_of(second, second_length, tolerance)
+    invariant every found in all { fits_with_preferred_constant(found, outputs, tolerance) }
     invariant every tried in candidates[..done] {
       every rule: Rule { is_covered(all, outputs, tried, rule, tolerance) }
     }
 
-    lay_out(first_known, layout, first_length, edit first_expected)
-    lay_out(second_known, layout, second_length, edit second_expected)
-    proof closeness_is_fitting(first, layout, first_length, tolerance, first_expected)
-    proof closeness_is_fitting(second, layout, second_length, tolerance, second_expected)
-    trials = [
-      Trial {
-        observed: first,
-        length: first_length,
-        expected: first_expected,
-        allowed_error: tolerance * first_known[0],
-      },
-      Trial {
-        observed: second,
-        length: second_length,
-        expected: second_expected,
-        allowed_error: tolerance * second_known[0],
-      },
-    ]
-
-    gain = gain_by_dc(first, layout, first_length, first_known)
-    all.extend(conventions_with(layout, trials, gain, outputs, tolerance))
+    gain_by_dc = trials[0].try_layout(layout)
+    _ = trials[1].try_layout(layout)  // Only the first output's DC is preferred.
+    all.extend(conventions_with(layout, trials, gain_by_dc, outputs, tolerance))
   }
 
   all
@@ -139,28 +119,28 @@ pub fn matches<T: Float + Ordered>(outputs: Outputs<T>, tolerance: F64) -> List<
 fn conventions_with<T: Float + Ordered>(
   layout: Layout,
   trials: [Trial<T>],
-  gain: F64,
+  gain_by_dc: F64,
   outputs: Outputs<T>,
   tolerance: F64,
 ) -> List<Convention> {
   proved require outputs.first.size == layout.size(outputs.first_length),
-    identical(gain, dc_gain(outputs.first, layout, outputs.first_length))
+    identical(gain_by_dc, dc_gain(outputs.first, layout, outputs.first_length))
   proved require every rule: Rule {
     every constant: F64 {
       all_fit(trials, rule, constant) == fits_both(outputs, layout, rule, constant, tolerance)
     }
   }
 
-  claim every found in result { is_best(found, outputs, tolerance) }
+  claim every found in result { fits_with_preferred_constant(found, outputs, tolerance) }
   claim every rule: Rule { is_covered(result, outputs, layout, rule, tolerance) }
 
   var all = List<Convention>()
   for done, rule in Rule.all {
-    invariant every found in all { is_best(found, outputs, tolerance) }
+    invariant every found in all { fits_with_preferred_constant(found, outputs, tolerance) }
     invariant every tried in Rule.all[..done] { is_covered(all, outputs, layout, tried, tolerance) }
 
     constant = nearest_power(trials, rule).map(exponent => power_of_two(exponent))
-      else dc_or_any_constant(trials, rule, gain * rule.divisor(outputs.first_length))
+      else dc_or_any_constant(trials, rule, gain_by_dc * rule.divisor(outputs.first_length))
       else continue
     all.push(Convention { layout, scale: Scale { constant, rule } })
   }

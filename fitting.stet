@@ -29,7 +29,7 @@ pub spec fn fits_at<T: Float + Ordered>(
   if observed.size != layout.size(length) { return false }
 
   known = known_spectrum(length)
-  is_gain(gain) and every bin in 0..length {
+  is_multiplier(gain) and every bin in 0..length {
     every part: Part {
       if layout.slot(length, bin, part) is some(slot) {
         expected = model.converted_number(known, known_layout, layout, length, bin, part)
@@ -39,9 +39,76 @@ pub spec fn fits_at<T: Float + Ordered>(
   }
 }
 
-pub spec fn is_gain(gain: F64) -> Bool { gain > 0.0 and gain.is_finite() }
+// Whether a number could be a gain or a constant.
+pub spec fn is_multiplier(x: F64) -> Bool { x > 0.0 and x.is_finite() }
 
-pub proof fn closeness_is_fitting<T: Float + Ordered>(
+spec fn is_close<T: Float + Ordered>(
+  observed: [T],
+  gain: F64,
+  expected: [F64],
+  allowed_error: F64,
+) -> Bool {
+  require observed.size == expected.size
+
+  is_multiplier(gain) and every slot in 0..observed.size {
+    (F64(observed[slot]) / gain - expected[slot]).abs() <= allowed_error
+  }
+}
+
+// An output, beside what an unscaled routine would give in the layout that's being tried. One trial
+// serves every layout in turn, since its lists are slow to make.
+pub type Trial<T> {
+  observed: [T],
+  length: Length,
+  tolerance: F64,
+  allowed_error: F64,
+  known: List<F64>,
+  expected: List<F64>,
+}
+  claim @expected.size == @observed.size, identical(@known, known_spectrum(@length))
+  claim identical(@allowed_error, @tolerance * @known[0])
+
+// Call `try_layout` before the trial is judged.
+pub fn Trial.new<T: Float + Ordered>(observed: [T], length: Length, tolerance: F64) -> Trial<T> {
+  claim result.is_of(observed, length, tolerance)
+
+  known = known_spectrum(length)
+  expected = List.filled(observed.size, 0.0)
+  Trial { observed, length, tolerance, allowed_error: tolerance * known[0], known, expected }
+}
+
+pub spec fn Trial.is_of<T: Float + Ordered>(
+  self,
+  observed: [T],
+  length: Length,
+  tolerance: F64,
+) -> Bool {
+  identical(@observed, observed) and @length == length and identical(@tolerance, tolerance)
+}
+
+// Whether the output fits the layout that's being tried, at this gain.
+pub spec fn Trial.fits<T: Float + Ordered>(self, gain: F64) -> Bool {
+  is_close(@observed, gain, @expected, @allowed_error)
+}
+
+// Lays out the known spectrum in this layout, and returns the gain that the output's DC then gives.
+pub fn Trial.try_layout<T: Float + Ordered>(edit self, layout: Layout) -> F64 {
+  proved require @observed.size == layout.size(@length)
+
+  claim @is_of(old @observed, old @length, old @tolerance)
+  claim every gain: F64 {
+    @fits(gain) == fits_at(@observed, layout, @length, gain, @tolerance)
+  }
+
+  claim identical(result, dc_gain(@observed, layout, @length))
+
+  (from, to) = (Places(known_layout, @length), Places(layout, @length))
+  converting.convert(@known, from, edit @expected, to, AtOnce {})
+  proof closeness_is_fitting(@observed, layout, @length, @tolerance, @expected)
+  F64(@observed[to.dc().real]) / @known[0]
+}
+
+proof fn closeness_is_fitting<T: Float + Ordered>(
   observed: [T],
   layout: Layout,
   length: Length,
@@ -65,62 +132,19 @@ pub proof fn closeness_is_fitting<T: Float + Ordered>(
   }
 }
 
-pub fn lay_out(known: [F64], layout: Layout, length: Length, edit expected: [F64]) {
-  proved require known.size == known_layout.size(length), expected.size == layout.size(length)
-
-  claim model.is_conversion(known, known_layout, expected, layout, length)
-
-  converting.convert(
-    known,
-    Places(known_layout, length),
-    edit expected,
-    Places(layout, length),
-    AtOnce {},
-  )
-}
-
-pub fn gain_by_dc<T: Float + Ordered>(
-  observed: [T],
-  layout: Layout,
-  length: Length,
-  known: [F64],
-) -> F64 {
-  proved require observed.size == layout.size(length), identical(known, known_spectrum(length))
-
-  claim identical(result, dc_gain(observed, layout, length))
-
-  F64(observed[layout.slot(length, 0, :real) else never]) / known[0]
-}
-
-spec fn is_close<T: Float + Ordered>(
-  observed: [T],
-  gain: F64,
-  expected: [F64],
-  allowed_error: F64,
-) -> Bool {
-  require observed.size == expected.size
-
-  is_gain(gain) and every slot in 0..observed.size {
-    (F64(observed[slot]) / gain - expected[slot]).abs() <= allowed_error
-  }
-}
-
-// An output, beside what an unscaled routine with some layout would give.
-pub data Trial<T> { observed: [T], length: Length, expected: [F64], allowed_error: F64 }
-  where observed.size == expected.size
-
+// Whether every output fits at the gain that this rule and constant give its length.
 pub spec fn all_fit<T: Float + Ordered>(trials: [Trial<T>], rule: Rule, constant: F64) -> Bool {
   opaque
 
-  is_gain(constant) and every trial in trials {
-    gain = model.gain(Scale { constant, rule }, trial.length)
-    is_close(trial.observed, gain, trial.expected, trial.allowed_error)
+  is_multiplier(constant) and every trial in trials {
+    trial.fits(model.gain(Scale { constant, rule }, trial.length))
   }
 }
 
+// Says whether a constant fits every output, and if not, which way to look for one that does.
 // A gain never falls as its constant rises, so what one output rules out is ruled out for all.
 pub fn judge_all<T: Float + Ordered>(trials: [Trial<T>], rule: Rule, constant: F64) -> Verdict {
-  proved require is_gain(constant)
+  proved require is_multiplier(constant)
 
   claim (result is :fits) == all_fit(trials, rule, constant)
   claim every other: F64 {
@@ -146,7 +170,7 @@ pub fn judge_all<T: Float + Ordered>(trials: [Trial<T>], rule: Rule, constant: F
 spec fn gains_are_in_order(constant: F64, other: F64, rule: Rule, length: Length) -> Bool {
   gain = model.gain(Scale { constant, rule }, length)
   other_gain = model.gain(Scale { constant: other, rule }, length)
-  if is_gain(constant) and is_gain(other) {
+  if is_multiplier(constant) and is_multiplier(other) {
     gain >= 0.0
       and gain.is_finite()
       and (other > constant or other_gain <= gain)
@@ -171,7 +195,7 @@ fn judge<T: Float + Ordered>(
   expected: [F64],
   allowed_error: F64,
 ) -> Verdict {
-  proved require observed.size == expected.size, is_gain(gain)
+  proved require observed.size == expected.size, is_multiplier(gain)
 
   claim (result is :fits) == is_close(observed, gain, expected, allowed_error)
   claim every other: F64 {

@@ -1,9 +1,8 @@
 // Works out a routine's layout and gain, from what it makes of the test signal at one length.
 
+import ./fitting { Trial, all_fit, dc_gain, fits_at }
 import ./layouts { Layout, Length }
 import ./searching { dc_or_any_constant }
-import ./signal { known_spectrum }
-import ./fitting { Trial, all_fit, closeness_is_fitting, dc_gain, fits_at, gain_by_dc, lay_out }
 
 // A layout that fits, and how many times larger the routine's numbers are than an unscaled DFT's.
 pub data Match { layout: Layout, gain: F64 }
@@ -21,7 +20,7 @@ pub spec fn matches_in(identity: Identity) -> [Match] {
 }
 
 // Whether a match fits at its own gain, which is DC's if that would do.
-pub spec fn is_right<T: Float + Ordered>(
+pub spec fn fits_at_preferred_gain<T: Float + Ordered>(
   found: Match,
   observed: [T],
   length: Length,
@@ -36,7 +35,7 @@ pub spec fn is_right<T: Float + Ordered>(
 
 // Returns every layout in which `observed` is the test signal's spectrum.
 pub fn matches<T: Float + Ordered>(observed: [T], length: Length, tolerance: F64) -> List<Match> {
-  claim every found in result { is_right(found, observed, length, tolerance) }
+  claim every found in result { fits_at_preferred_gain(found, observed, length, tolerance) }
   claim every layout: Layout {
     every gain: F64 {
       if fits_at(observed, layout, length, gain, tolerance) {
@@ -48,10 +47,10 @@ pub fn matches<T: Float + Ordered>(observed: [T], length: Length, tolerance: F64
   candidates = Layout.all().filter(layout => layout.size(length) == observed.size)
   if candidates.is_empty() { return [] }
 
-  known = known_spectrum(length)
-  var expected = List.filled(observed.size, 0.0), all = List<Match>()
+  var trials = [Trial(observed, length, tolerance)], all = List<Match>()
   for done, layout in candidates {
-    invariant every found in all { is_right(found, observed, length, tolerance) }
+    invariant trials[0].is_of(observed, length, tolerance)
+    invariant every found in all { fits_at_preferred_gain(found, observed, length, tolerance) }
     invariant every tried in candidates[..done] {
       every gain: F64 {
         if fits_at(observed, tried, length, gain, tolerance) {
@@ -60,41 +59,21 @@ pub fn matches<T: Float + Ordered>(observed: [T], length: Length, tolerance: F64
       }
     }
 
-    if fitting_gain(observed, layout, length, tolerance, known, edit expected) is some(gain) {
-      all.push(Match { layout, gain })
-    }
+    gain_by_dc = trials[0].try_layout(layout)
+    if fitting_gain(trials, gain_by_dc) is some(gain) { all.push(Match { layout, gain }) }
   }
 
   all
 }
 
-// `expected` is only room to work in.
-fn fitting_gain<T: Float + Ordered>(
-  observed: [T],
-  layout: Layout,
-  length: Length,
-  tolerance: F64,
-  known: [F64],
-  edit expected: [F64],
-) -> F64? {
-  proved require observed.size == layout.size(length),
-    expected.size == observed.size,
-    identical(known, known_spectrum(length))
-
+// DC gives an exact routine's gain. But it may have an error too, and then another gain can fit.
+fn fitting_gain<T: Float + Ordered>(trials: [Trial<T>; 1], by_dc: F64) -> F64? {
   claim match result {
-    some(gain) => is_right(Match { layout, gain }, observed, length, tolerance)
-    none => every gain: F64 { not fits_at(observed, layout, length, gain, tolerance) }
+    some(gain) => trials[0].fits(gain) and (gain == by_dc or not trials[0].fits(by_dc))
+    none => every gain: F64 { not trials[0].fits(gain) }
   }
 
-  lay_out(known, layout, length, edit expected)
-  allowed_error = tolerance * known[0]
-  proof closeness_is_fitting(observed, layout, length, tolerance, expected)
-
-  // DC gives an exact routine's gain. But it may have an error too, and then another gain can fit.
-  trials = [Trial { observed, length, expected, allowed_error }]
-  prove every gain: F64 {
-    all_fit(trials, :plain, gain) == fits_at(observed, layout, length, gain, tolerance)
-  }
-
-  dc_or_any_constant(trials, :plain, gain_by_dc(observed, layout, length, known))
+  // Under the `:plain` rule a gain is its constant, so the search for a constant finds a gain.
+  prove every gain: F64 { all_fit(trials, :plain, gain) == trials[0].fits(gain) }
+  dc_or_any_constant(trials, :plain, by_dc)
 }

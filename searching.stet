@@ -1,8 +1,9 @@
 // Searches for a scale's constant at which all of a routine's outputs fit.
 
 import ./scales { Rule, is_positive_and_finite }
-import ./fitting { Trial, all_fit, is_gain, judge_all }
+import ./fitting { Trial, all_fit, is_multiplier, judge_all }
 
+// Returns the constant that DC gives if that fits, and otherwise any that does.
 pub fn dc_or_any_constant<T: Float + Ordered>(trials: [Trial<T>], rule: Rule, by_dc: F64) -> F64? {
   claim match result {
     some(constant) =>
@@ -46,7 +47,7 @@ fn search_constants<T: Float + Ordered>(trials: [Trial<T>], rule: Rule) -> F64? 
 pub type Exponent = Int where -1074 <= it <= 1023
 
 pub fn power_of_two(exponent: Exponent) -> F64 {
-  claim is_gain(result)
+  claim is_multiplier(result)
 
   F64.from_bits(
     if exponent < -1022 { u64(1) << (exponent + 1074) } else { u64(exponent + 1023) << 52 }

@@ -420,7 +420,7 @@ pub fn identify<T: Float + Ordered>(
   // A layout is only named if it fits, at the gain that's given with it.
   claim if succeeds {
     every found in identifying.matches_in(result) {
-      identifying.is_right(found, observed, length, relative_tolerance)
+      identifying.fits_at_preferred_gain(found, observed, length, relative_tolerance)
     }
   }
 
@@ -468,7 +468,7 @@ pub fn identify_convention<T: Float + Ordered>(
   spec both = conventions.Outputs { first, first_length, second, second_length }
   claim if succeeds {
     every found in conventions.conventions_in(result) {
-      conventions.is_best(found, both, relative_tolerance)
+      conventions.fits_with_preferred_constant(found, both, relative_tolerance)
     }
   }
 

@@ -4,11 +4,7 @@ import spectrum { Layout, convert, convert_into, resize, resize_into }
 import ./plain
 import ./samples { bits }
 
-const halves = [
-  Layout { bins: :half },
-  Layout { bins: :half_tucked },
-  Layout { bins: :half_compact, parts: :split_reversed },
-]
+const halves = [samples.half, samples.tucked, samples.halfcomplex]
 
 // Two partials of a note that's dying away.
 fn note(length: Int) -> List<F64> {

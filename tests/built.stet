@@ -5,12 +5,12 @@ import random
 import spectrum { Convention, FramesProblem, Layout, Length, Part, Parts, RefusedFrame, Scale }
 import ./plain
 import ./refusals { refused_bins }
-import ./samples { bits }
+import ./samples { bits, full }
 
 data Mismatch { what: Text }
 
-fn check(is_right: Bool, what: Str) {
-  if not is_right { fail Mismatch { what } }
+fn check(holds: Bool, what: Str) {
+  if not holds { fail Mismatch { what } }
 }
 
 // Converts by both calls, which take different paths.
@@ -167,7 +167,6 @@ fn check_tiny_nyquists() {
 }
 
 fn check_nyquist<T: Float + Ordered>(nyquist: T) {
-  full = Layout { bins: :full }
   var padded = [T(0); 6], trimmed = [T(0); 4]
   spectrum.resize_into([0, 0, nyquist, -nyquist], full, 2, edit padded, 3)
   spectrum.resize_into(padded, full, 3, edit trimmed, 2)
@@ -224,14 +223,14 @@ fn main() {
   }
 
   centered = Layout { bins: :centered, parts: :split }
-  tucked = Layout { bins: :half_tucked, sign: :positive }
-  check_calls<F32>(centered, tucked, 1 << 22)
-  check_calls<F64>(tucked, centered, (1 << 22) + 1)
-  check_frames<F32>(centered, 1024, tucked, 1500, 10_000)
-  check_frames<F64>(centered, 300_000, tucked, 300_001, 3)
+  positive_tucked = Layout { ..samples.tucked, sign: :positive }
+  check_calls<F32>(centered, positive_tucked, 1 << 22)
+  check_calls<F64>(positive_tucked, centered, (1 << 22) + 1)
+  check_frames<F32>(centered, 1024, positive_tucked, 1500, 10_000)
+  check_frames<F64>(centered, 300_000, positive_tucked, 300_001, 3)
   check_tiny_nyquists()
   check_identify(centered, 1 << 22)
-  check_identify(tucked, (1 << 22) + 1)
+  check_identify(positive_tucked, (1 << 22) + 1)
   check_identify_convention(
     Convention { layout: centered, scale: Scale { constant: 2.0, rule: :over_n } },
     [1 << 22, (1 << 21) + 1],

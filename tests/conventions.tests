@@ -3,10 +3,7 @@ import spectrum {
   Convention, ConventionIdentity, Layout, Rule, Scale, identify_convention, test_signal,
 }
 import ./plain
-import ./samples
-
-const full = Layout { bins: :full }
-const halfcomplex = Layout { bins: :half_compact, parts: :split_reversed }
+import ./samples { full, halfcomplex, over_n, scaled, unscaled }
 
 // What a routine with this layout and gain makes of the test signal.
 fn output_of<T: Float + Ordered>(layout: Layout, length: Int, gain: F64) -> List<T> {
@@ -32,10 +29,6 @@ fn conventions_in(identity: ConventionIdentity) -> List<Convention> {
   }
 }
 
-fn plain_convention(layout: Layout, constant: F64) -> Convention {
-  Convention { layout, scale: Scale { constant } }
-}
-
 test "an ordinary routine's constant is exactly what it should be, despite F32's rounding" {
   scale = Scale { constant: each(1.0, 2.0, 0.5), rule: each(Rule.all) }
   routine = Convention { layout: each(Layout.all()), scale }
@@ -44,8 +37,8 @@ test "an ordinary routine's constant is exactly what it should be, despite F32's
 
 test "a constant near a power of two is given as that power, until the tolerance is smaller" {
   (constant, power) = each((32_767.0, 32_768.0), (1023.0, 1024.0))
-  routine = plain_convention(full, constant)
-  expect identified<F32>(routine, 15, 16) == :one(plain_convention(full, power))
+  routine = scaled(full, constant)
+  expect identified<F32>(routine, 15, 16) == :one(scaled(full, power))
   expect identified<F32>(routine, 15, 16, 1e-5) is :one(found)
     and found.layout == full
     and found.scale.rule is :plain
@@ -53,7 +46,7 @@ test "a constant near a power of two is given as that power, until the tolerance
 }
 
 test "a constant that isn't a power of two is read from the first output's DC" {
-  expect identified<F32>(plain_convention(halfcomplex, 0.3), 15, 16) is :one(found)
+  expect identified<F32>(scaled(halfcomplex, 0.3), 15, 16) is :one(found)
     and found.layout == halfcomplex
     and found.scale.rule is :plain
     and (found.scale.constant - 0.3).abs() < 0.3e-6
@@ -81,7 +74,7 @@ test "outputs that each fit are unknown, if no one convention gives both" {
 }
 
 test "lengths that are close or equal can't tell the rules apart" {
-  all = conventions_in(identified<F64>(Convention { layout: full }, 1000, each(1000, 1001)))
+  all = conventions_in(identified<F64>(unscaled(full), 1000, each(1000, 1001)))
   expect all.map(found => (found.layout, found.scale.rule)) == Rule.all.map(rule => (full, rule))
   expect all[0].scale.constant == 1.0
 }
@@ -107,8 +100,8 @@ test "of the powers of two that fit, the nearest to 1 is given" {
   // At this tolerance a constant fits from two thirds of the routine's, up to twice it.
   (constant, nearest) =
     each((1.1, 1.0), (0.7, 1.0), (1.6, 2.0), (5.0, 4.0), (0.3, 0.5), (0.15, 0.25))
-  all = conventions_in(identified<F64>(plain_convention(full, constant), 15, 16, 0.5))
-  expect all.has(plain_convention(full, nearest))
+  all = conventions_in(identified<F64>(scaled(full, constant), 15, 16, 0.5))
+  expect all.has(scaled(full, nearest))
 }
 
 test "every power of two is found" {
@@ -179,9 +172,9 @@ test "a wrong size or a float that isn't finite is unknown" {
 fn expect_exact_convention<T: Float + Ordered>() {
   short: List<T> = [7, 0, 3, 0]
   long: List<T> = [7, 0, 5, -2, 3, 0, 5, 2]
-  expect identify_convention(long, 4, short, 2, 0.0) == :one(plain_convention(full, 1.0))
+  expect identify_convention(long, 4, short, 2, 0.0) == :one(scaled(full, 1.0))
   expect identify_convention(long.map(x => x / 4), 4, short.map(x => x / 2), 2, 0.0)
-    == :one(Convention { layout: full, scale: Scale { rule: :over_n } })
+    == :one(over_n(full))
 }
 
 test "exact outputs give their convention at a relative tolerance of 0" {
@@ -193,7 +186,7 @@ fn expect_exact_is_known<T: Float + Ordered>(layout: Layout, lengths: [Int; 2]) 
   outputs = lengths.map(length => samples.exact_output<T>(layout, length))
   for tolerance in samples.relative_tolerances {
     identity = identify_convention(outputs[0], lengths[0], outputs[1], lengths[1], tolerance)
-    expect conventions_in(identity).has(plain_convention(layout, 1.0))
+    expect conventions_in(identity).has(scaled(layout, 1.0))
   }
 }
 

@@ -1,11 +1,7 @@
 import random
 import spectrum { Layout, Sizes, convert, convert_into }
 import ./plain
-import ./samples { bits }
-
-const full = Layout { bins: :full }
-const half = Layout { bins: :half }
-const tucked = Layout { bins: :half_tucked }
+import ./samples { bits, full, half, tucked }
 
 // Whether `to` has a slot for each number that `from` stores, whatever the length.
 fn only_rearranges(from: Layout, to: Layout) -> Bool { from.size(8) <= to.size(8) }

@@ -3,14 +3,10 @@ import spectrum {
   Convention, FramesProblem, InputSizes, Layout, OutputSizes, RefusedFrame, Rule, Scale,
   hand_over_frames, hand_over_frames_into,
 }
-import ./samples { bits }
+import ./samples { bits, full, half, over_n, scaled, tucked, unscaled }
 
-const full = Convention { layout: Layout { bins: :full } }
-const half = Convention { layout: Layout { bins: :half } }
-const tucked = Convention { layout: Layout { bins: :half_tucked } }
-const doubled = Convention { ..tucked, scale: Scale { constant: 2.0 } }
-const over_n = Convention { ..full, scale: Scale { rule: :over_n } }
-const badly_scaled = Convention { ..tucked, scale: Scale { constant: 0.0 } }
+const doubled = scaled(tucked, 2.0)
+const badly_scaled = scaled(tucked, 0.0)
 
 const two_frames: List<F64> = [20, -4, -4, 4, 8, 0, 4, -8]
 
@@ -72,75 +68,85 @@ fn handed<T: Float + Ordered>(
 }
 
 test "frames change their layout and their scale" {
-  expect handed(two_frames, doubled, 4, over_n, 4)
+  expect handed(two_frames, doubled, 4, over_n(full), 4)
     == gave([2.5, 0, -0.5, 0.5, -0.5, 0, -0.5, -0.5, 1, 0, 0.5, -1, 0, 0, 0.5, 1])
 }
 
 test "frames are padded, and handed back" {
   padded: List<F64> = [20, 0, -4, 4, -2, 0, 0, 0, 0, 0, 8, 0, 4, -8, 0, 0, 0, 0, 0, 0]
-  expect handed(two_frames, doubled, 4, half, 8) == gave(padded)
-  expect handed(padded, half, 8, doubled, 4) == gave(two_frames)
+  expect handed(two_frames, doubled, 4, unscaled(half), 8) == gave(padded)
+  expect handed(padded, unscaled(half), 8, doubled, 4) == gave(two_frames)
 }
 
 test "each split frame has its own real parts, and then its own imaginary ones" {
-  compact = Convention { layout: Layout { bins: :half_compact } }
-  split = Convention { layout: Layout { bins: :full, parts: :split } }
+  compact = unscaled(Layout { bins: :half_compact })
+  split = unscaled(Layout { ..full, parts: :split })
   expect handed<F32>([6, 1, 2, 9, 3, 4], compact, 3, split, 3)
     == gave([6, 1, 1, 0, 2, -2, 9, 3, 3, 0, 4, -4])
 }
 
 test "the first frame that's refused is named, with its reason" {
-  expect handed(uneven_frames, full, 4, tucked, 4, 0.25) == refused_at(1, :not_mirrored(2))
-  expect handed(uneven_frames, full, 4, tucked, 4, 0.5)
+  expect handed(uneven_frames, unscaled(full), 4, unscaled(tucked), 4, 0.25)
+    == refused_at(1, :not_mirrored(2))
+  expect handed(uneven_frames, unscaled(full), 4, unscaled(tucked), 4, 0.5)
     == gave([10, -2, -2, 2, 10, -2, -2, 2, 10, -2, -2, 2])
 }
 
 test "a frame that can't be padded comes before a later one that can't be folded" {
   input = [1.0, 0.0, 2.0, 0.0, 1.0, 0.0, 5e-324, 0.0, 1.0, 3.0, 2.0, 0.0]
-  expect handed(input, full, 2, tucked, 4) == refused_at(1, :nyquist_too_small)
+  expect handed(input, unscaled(full), 2, unscaled(tucked), 4) == refused_at(1, :nyquist_too_small)
 }
 
 test "no frames give an empty result, though the call itself is still checked" {
   empty = List<F64>()
-  expect handed(empty, tucked, 4, full, each(4, 1 << 47)) == gave([])
-  expect handed(empty, tucked, 4, full, 4, each(-1.0, F64.nan())) == :refused(:bad_tolerance)
-  expect handed(empty, badly_scaled, 4, full, 4) == :refused(:bad_scale)
-  expect handed(empty, full, 4, badly_scaled, 4) == :refused(:bad_scale)
-  expect handed(empty, badly_scaled, 4, full, 4, -1.0) == :refused(:bad_tolerance)
+  expect handed(empty, unscaled(tucked), 4, unscaled(full), each(4, 1 << 47)) == gave([])
+  expect handed(empty, unscaled(tucked), 4, unscaled(full), 4, each(-1.0, F64.nan()))
+    == :refused(:bad_tolerance)
+  expect handed(empty, badly_scaled, 4, unscaled(full), 4) == :refused(:bad_scale)
+  expect handed(empty, unscaled(full), 4, badly_scaled, 4) == :refused(:bad_scale)
+  expect handed(empty, badly_scaled, 4, unscaled(full), 4, -1.0) == :refused(:bad_tolerance)
 }
 
 test "a partial frame comes before any other fault" {
   input = List.filled(each(7, 3), 1.0)
-  expect handed(input, each(tucked, badly_scaled), 4, full, 4, each(0.0, -1.0))
+  expect handed(input, each(unscaled(tucked), badly_scaled), 4, unscaled(full), 4, each(0.0, -1.0))
     == :refused(:partial_frame(InputSizes { input: input.size, frame: 4 }))
 }
 
 test "a bad tolerance or scale comes before a frame's fault" {
-  expect handed(uneven_frames, full, 4, tucked, 4, -1.0) == :refused(:bad_tolerance)
-  expect handed(uneven_frames, full, 4, badly_scaled, 4) == :refused(:bad_scale)
+  expect handed(uneven_frames, unscaled(full), 4, unscaled(tucked), 4, -1.0)
+    == :refused(:bad_tolerance)
+  expect handed(uneven_frames, unscaled(full), 4, badly_scaled, 4) == :refused(:bad_scale)
 }
 
 test "a frame is refused before anything is allocated" {
-  expect hand_over_frames(uneven_frames, full, 4, tucked, 1 << 47) fails :refused_frame(_)
+  expect hand_over_frames(
+    uneven_frames,
+    unscaled(full),
+    4,
+    unscaled(tucked),
+    1 << 47,
+  ) fails :refused_frame(_)
 }
 
 test "a buffer has to be exactly the result's size, even with no frames" {
   size = each(8, 15, 17, 24)
-  expect filled(two_frames, doubled, 4, size, over_n, 4) == wrong_buffer(16, size)
-  expect filled(List<F64>(), doubled, 4, size, over_n, 4) == wrong_buffer(0, size)
+  expect filled(two_frames, doubled, 4, size, over_n(full), 4) == wrong_buffer(16, size)
+  expect filled(List<F64>(), doubled, 4, size, over_n(full), 4) == wrong_buffer(0, size)
 }
 
 test "a buffer's size comes after a partial frame and a bad tolerance, and before other faults" {
-  to = each(tucked, badly_scaled)
-  expect filled(uneven_frames[1..], full, 4, 5, to, 4) is :refused(:partial_frame(_))
-  expect filled(uneven_frames, full, 4, 5, to, 4, -1.0) == :refused(:bad_tolerance)
-  expect filled(uneven_frames, full, 4, 5, to, 4) == wrong_buffer(12, 5)
+  to = each(unscaled(tucked), badly_scaled)
+  expect filled(uneven_frames[1..], unscaled(full), 4, 5, to, 4) is :refused(:partial_frame(_))
+  expect filled(uneven_frames, unscaled(full), 4, 5, to, 4, -1.0) == :refused(:bad_tolerance)
+  expect filled(uneven_frames, unscaled(full), 4, 5, to, 4) == wrong_buffer(12, 5)
 }
 
 // In 64 bits, this result's size would wrap around to the buffer's.
 test "a result that's too large for any buffer is refused, with its exact size" {
   input = List.filled(1 << 16, 1.0)
-  expect filled(input, tucked, 1, 0, full, 1 << 47) == wrong_buffer(i128(1) << 64, 0)
+  expect filled(input, unscaled(tucked), 1, 0, unscaled(full), 1 << 47)
+    == wrong_buffer(i128(1) << 64, 0)
 }
 
 // The loop that the call replaces.
@@ -183,7 +189,7 @@ fn agrees_with_loop<T: Float + Ordered>(from: Convention, to: Convention, edit r
 test "the call gives a loop's bits, or stops where that does and for the same reason" {
   seed = each(0..36)
   var rng = random.new(seed)
-  from = Convention { layout: Layout.all()[seed] }
+  from = unscaled(Layout.all()[seed])
   for layout in Layout.all() {
     for constant in [1.0, 0.3, 3.0] {
       to = Convention { layout, scale: Scale { constant, rule: Rule.all[rng.below(3)] } }

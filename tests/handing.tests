@@ -2,17 +2,12 @@ import math { tau }
 import random
 import spectrum { Convention, Layout, Problem, Rule, Scale, Sizes, hand_over, hand_over_into }
 import ./plain
-import ./samples { bits }
+import ./samples { bits, full, half, over_n, scaled, tucked, unscaled }
 
-const full = Layout { bins: :full }
-const half = Layout { bins: :half }
-const tucked = Layout { bins: :half_tucked }
-const doubled = Convention { layout: tucked, scale: Scale { constant: 2.0 } }
-
-fn unscaled(layout: Layout) -> Convention { Convention { layout } }
+const doubled = scaled(tucked, 2.0)
 
 test "a spectrum changes its layout and its scale" {
-  to = Convention { layout: full, scale: Scale { rule: :over_n } }
+  to = over_n(full)
   expect hand_over([20.0, -4.0, -4.0, 4.0], doubled, 4, to, 4)
     == [2.5, 0.0, -0.5, 0.5, -0.5, 0.0, -0.5, -0.5]
 }
@@ -32,7 +27,7 @@ test "a spectrum is trimmed, and changes its sign" {
 
 fn expect_half_is_trimmed<T: Float + Ordered>(new_length: Int, expected: [T]) {
   input: List<T> = [1, 0.5, 2, 3, 4, 0.25]
-  routine = Convention { layout: half, scale: Scale { rule: :over_n } }
+  routine = over_n(half)
   expect spectrum.resize(input, half, 4, new_length) == expected
   expect hand_over(input, routine, 4, routine, new_length) == expected
 }
@@ -45,9 +40,8 @@ test ":half keeps DC's imaginary part, and keeps Nyquist's only at the same leng
 }
 
 fn expect_complex_is_padded<T: Float + Ordered>() {
-  scale = Scale { rule: :over_n }
-  to = Convention { layout: Layout { bins: :centered, parts: :split, sign: :positive }, scale }
-  expect hand_over<T>([1, 2, 3, 4, 5, 6, 7, 8], Convention { layout: full, scale }, 4, to, 5)
+  to = over_n(Layout { bins: :centered, parts: :split, sign: :positive })
+  expect hand_over<T>([1, 2, 3, 4, 5, 6, 7, 8], over_n(full), 4, to, 5)
     == [2.5, 3, 1, 7, 2.5, 3, 4, 2, 8, 3]
 }
 
@@ -65,7 +59,7 @@ test "trimming comes before the factor, so it can overflow" {
 
 test "a fold checks the bins that trimming drops, in the input's units" {
   input = [10.0, 0.0, -2.0, 2.0, -2.0, 0.0, -2.0, -1.5]
-  to = Convention { layout: half, scale: Scale { constant: 0.5 } }
+  to = scaled(half, 0.5)
   var output = [7.0; 2]
   expect hand_over(input, unscaled(full), 4, to, 1, 0.25) fails :not_mirrored(1)
   expect hand_over_into(input, unscaled(full), 4, edit output, to, 1, 0.25) fails :not_mirrored(1)
@@ -76,7 +70,7 @@ test "a fold checks the bins that trimming drops, in the input's units" {
 
 test "a bad scale is refused, and leaves the buffer as it was" {
   constant = each(0.0, -1.0, F64.infinity(), F64.nan())
-  (good, bad) = (unscaled(tucked), Convention { layout: tucked, scale: Scale { constant } })
+  (good, bad) = (unscaled(tucked), scaled(tucked, constant))
   (from, to) = each((bad, good), (good, bad), (bad, bad))
   var output = [7.0; 2]
   expect hand_over([1.0, 2.0], from, 2, to, 2) fails :bad_scale
@@ -85,8 +79,8 @@ test "a bad scale is refused, and leaves the buffer as it was" {
 }
 
 test "a factor can be too large for F32 and not for F64" {
-  from = Convention { layout: tucked, scale: Scale { constant: 1e-30 } }
-  to = Convention { layout: tucked, scale: Scale { constant: 1e30 } }
+  from = scaled(tucked, 1e-30)
+  to = scaled(tucked, 1e30)
   expect hand_over([F32(1)], from, 1, to, 1) fails :bad_scale
   expect hand_over([1.0], from, 1, to, 1) == [1e30 / 1e-30]
 }
@@ -110,7 +104,7 @@ test "wrong sizes and a bad tolerance are refused, before anything is allocated"
 
 fn agrees_with_plain<T: Float + Ordered>(layout: Layout, length: Int, new_length: Int) {
   var rng = random.new(100 * length + new_length)
-  from = Convention { layout, scale: Scale { rule: :over_n } }
+  from = over_n(layout)
   input = samples.distinct<T>(layout, length)
   for target in Layout.all() {
     to = Convention { layout: target, scale: Scale { constant: 0.3, rule: Rule.all[rng.below(3)] } }

@@ -1,9 +1,7 @@
 import random
 import spectrum { Bins, Identity, Layout, Match, Sign, identify, test_signal }
 import ./plain
-import ./samples
-
-const full = Layout { bins: :full }
+import ./samples { full }
 
 // What a routine with this layout makes of the test signal.
 fn output_of(layout: Layout, length: Int) -> List<F64> {

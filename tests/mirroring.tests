@@ -1,9 +1,7 @@
 import spectrum { Layout, Sizes, check_mirrored }
 import ./plain
 import ./refusals { refused_bins }
-import ./samples
-
-const full = Layout { bins: :full }
+import ./samples { full }
 
 test "a real signal's spectrum is mirrored in every layout" {
   whole = samples.mirrored<F32>(each(samples.lengths))

@@ -2,11 +2,7 @@
 import spectrum {
   Convention, FramesProblem, InputSizes, Layout, OutputSizes, Problem, RefusedFrame, Scale, Sizes,
 }
-import ./samples
-
-const full = Layout { bins: :full }
-const half = Layout { bins: :half }
-const tucked = Layout { bins: :half_tucked }
+import ./samples { full, half, scaled, tucked, unscaled }
 
 test "every call refuses a bad tolerance, even if it wouldn't use it" {
   (input, tolerance) = ([1.0, 0.0], each(-5e-324, -F64.infinity(), F64.nan()))
@@ -32,8 +28,8 @@ test "every call says what size its input should have" {
 // This full spectrum's bin 1 is mirrored at a tolerance of 0.25, and no less.
 fn expect_order_of_faults<T: Float + Ordered>() {
   input: List<T> = [1, 0, 2, 3, 2.25, -3.25]
-  from = Convention { layout: full }
-  to = Convention { layout: tucked, scale: Scale { constant: 0.0 } }
+  from = unscaled(full)
+  to = scaled(tucked, 0.0)
   var output = [T(7); 4]
   too_long = Problem.wrong_output_size(Sizes { expected: 3, actual: 4 })
   expect spectrum.convert_into(input, full, edit output, tucked, 3) fails told and told == too_long
@@ -64,7 +60,7 @@ fn expect_order_of_padding_faults<T: Float + Ordered>() {
   expect spectrum.resize(input, half, 2, 4) fails :not_mirrored(1)
   expect spectrum.resize([1, 0, tiny, 0], half, 2, 4) fails :nyquist_too_small
 
-  routine = Convention { layout: half }
+  routine = unscaled(half)
   var output = [T(7); 7]
   expect spectrum.hand_over_into(input, routine, 2, edit output, routine, 4) fails told
     and told == :wrong_output_size(Sizes { expected: 6, actual: 7 })

@@ -2,11 +2,7 @@ import math { tau }
 import random
 import spectrum { Layout, Sizes, check_mirrored, resize, resize_into }
 import ./plain
-import ./samples { bits }
-
-const full = Layout { bins: :full }
-const half = Layout { bins: :half }
-const tucked = Layout { bins: :half_tucked }
+import ./samples { bits, full, half, tucked }
 
 fn sample<T: Float + Ordered>(layout: Layout, length: Int) -> List<T> {
   if layout.is_half() {

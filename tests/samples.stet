@@ -1,7 +1,22 @@
 // Spectra and helpers that the tests and the built check share.
 import random
-import spectrum { Layout }
+import spectrum { Convention, Layout, Scale }
 import ./plain { Whole }
+
+pub const full = Layout { bins: :full }
+pub const half = Layout { bins: :half }
+pub const tucked = Layout { bins: :half_tucked }
+pub const halfcomplex = Layout { bins: :half_compact, parts: :split_reversed }
+
+pub fn unscaled(layout: Layout) -> Convention { Convention { layout } }
+
+pub fn scaled(layout: Layout, constant: F64) -> Convention {
+  Convention { layout, scale: Scale { constant } }
+}
+
+pub fn over_n(layout: Layout) -> Convention {
+  Convention { layout, scale: Scale { rule: :over_n } }
+}
 
 // Odd and even lengths whose inner bins fill less than a row, just one, and a few with an overlap.
 pub const lengths = [1, 2, 3, 4, 5, 6, 7, 18, 19, 34, 35, 76, 77]

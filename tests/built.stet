@@ -5,7 +5,7 @@ import random
 import spectrum { Convention, FramesProblem, Layout, Length, Part, Parts, RefusedFrame, Scale }
 import ./plain
 import ./refusals { refused_bins }
-import ./samples { bits, full }
+import ./samples { bits, full, output_of }
 
 data Mismatch { what: Text }
 
@@ -176,9 +176,7 @@ fn check_nyquist<T: Float + Ordered>(nyquist: T) {
 }
 
 fn check_identify(layout: Layout, length: Length) {
-  observed =
-    plain.store(plain.transform(spectrum.test_signal<F64>(length)), layout).map(x => F32(x))
-  identity = spectrum.identify(observed, length)
+  identity = spectrum.identify(output_of<F32>(layout, length), length)
   check(
     identity is :one(found) and found.layout == layout,
     "identifying {layout} at length {length}",
@@ -186,12 +184,8 @@ fn check_identify(layout: Layout, length: Length) {
 }
 
 fn check_identify_convention(routine: Convention, lengths: [Length; 2]) {
-  outputs = lengths.map(length => {
-    gain = plain.gain(routine.scale, length)
-    plain.store(plain.transform(spectrum.test_signal<F64>(length)), routine.layout)
-      .map(x => F32(gain * x))
-  })
-
+  outputs =
+    lengths.map(length => output_of<F32>(routine.layout, length, plain.gain(routine.scale, length)))
   identity = spectrum.identify_convention(outputs[0], lengths[0], outputs[1], lengths[1])
   check(identity == :one(routine), "identifying {routine}")
 }

@@ -1,14 +1,7 @@
 import random
-import spectrum {
-  Convention, ConventionIdentity, Layout, Rule, Scale, identify_convention, test_signal,
-}
+import spectrum { Convention, ConventionIdentity, Layout, Rule, Scale, identify_convention }
 import ./plain
-import ./samples { full, halfcomplex, over_n, scaled, unscaled }
-
-// What a routine with this layout and gain makes of the test signal.
-fn output_of<T: Float + Ordered>(layout: Layout, length: Int, gain: F64) -> List<T> {
-  plain.store(plain.transform(test_signal<F64>(length)), layout).map(x => T(gain * x))
-}
+import ./samples { full, halfcomplex, output_of, over_n, scaled, unscaled }
 
 fn identified<T: Float + Ordered>(
   routine: Convention,

@@ -3,6 +3,7 @@ import spectrum {
   Convention, FramesProblem, InputSizes, Layout, OutputSizes, RefusedFrame, Rule, Scale,
   hand_over_frames, hand_over_frames_into,
 }
+import ./outcomes { Outcome, outcome }
 import ./samples { bits, full, half, over_n, scaled, tucked, unscaled }
 
 const doubled = scaled(tucked, 2.0)
@@ -17,20 +18,14 @@ const uneven_frames: List<F64> = [
   [10.0, 0.0, -2.0, 2.0, -2.0, 0.0, -2.0, -1.5],
 ].flat_map(frame => frame)
 
-type Outcome = gave(List<u64>) | refused(FramesProblem)
+fn gave(values: [F64]) -> Outcome<FramesProblem> { :gave(bits(values)) }
 
-fn gave(values: [F64]) -> Outcome { :gave(bits(values)) }
-
-fn refused_at(number: Size, reason: spectrum.Problem) -> Outcome {
+fn refused_at(number: Size, reason: spectrum.Problem) -> Outcome<FramesProblem> {
   :refused(:refused_frame(RefusedFrame { number, reason }))
 }
 
-fn wrong_buffer(expected: i128, actual: Size) -> Outcome {
+fn wrong_buffer(expected: i128, actual: Size) -> Outcome<FramesProblem> {
   :refused(:wrong_output_size(OutputSizes { expected, actual }))
-}
-
-fn outcome<T: Float + Ordered>(call: fn() -> List<T> fails FramesProblem) -> Outcome {
-  :gave(bits(call() catch problem { return :refused(problem) }))
 }
 
 // Fills a buffer of sevens, which a refusal has to leave as it was.
@@ -42,7 +37,7 @@ fn filled<T: Float + Ordered>(
   to: Convention,
   new_length: Int,
   tolerance: T = 0,
-) -> Outcome {
+) -> Outcome<FramesProblem> {
   var output = List.filled(buffer_size, T(7))
   hand_over_frames_into(input, from, length, edit output, to, new_length, tolerance) catch problem {
     expect output.all(x => x == 7)
@@ -60,7 +55,7 @@ fn handed<T: Float + Ordered>(
   to: Convention,
   new_length: Int,
   tolerance: T = 0,
-) -> Outcome {
+) -> Outcome<FramesProblem> {
   returned = outcome(() => hand_over_frames(input, from, length, to, new_length, tolerance))
   buffer_size = input.size / from.layout.size(length) * to.layout.size(new_length)
   expect filled(input, from, length, buffer_size, to, new_length, tolerance) == returned
@@ -157,7 +152,7 @@ fn looped<T: Float + Ordered>(
   to: Convention,
   new_length: Int,
   tolerance: T,
-) -> Outcome {
+) -> Outcome<FramesProblem> {
   var output = List<T>()
   for number, frame in frames {
     output += spectrum.hand_over(frame, from, length, to, new_length, tolerance) catch reason {
@@ -174,14 +169,12 @@ fn agrees_with_loop<T: Float + Ordered>(from: Convention, to: Convention, edit r
   (length, new_length) = (lengths[rng.below(lengths.size)], lengths[rng.below(lengths.size)])
   frames = List.filled_by(rng.below(5), _ => {
     var frame = samples.awkward_mirrored<T>(edit rng, from.layout, length)
-    for _ in 0..[0, 0, 1, 2][rng.below(4)] {
-      frame[rng.below(frame.size)] = [T(0.25), T.nan(), samples.smallest<T>()][rng.below(3)]
-    }
-
+    spoiled_count = [0, 0, 1, 2][rng.below(4)]
+    samples.spoil(edit rng, edit frame, spoiled_count)
     frame
   })
 
-  tolerance = [T(0), T(0.5), T.infinity()][rng.below(3)]
+  tolerance = samples.random_tolerance<T>(edit rng)
   expect handed(frames.flat_map(frame => frame), from, length, to, new_length, tolerance)
     == looped(frames, from, length, to, new_length, tolerance)
 }

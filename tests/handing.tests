@@ -1,8 +1,8 @@
-import math { tau }
 import random
-import spectrum { Convention, Layout, Problem, Rule, Scale, Sizes, hand_over, hand_over_into }
+import spectrum { Convention, Layout, Rule, Scale, Sizes, hand_over, hand_over_into }
+import ./outcomes { outcome }
 import ./plain
-import ./samples { bits, full, half, over_n, scaled, tucked, unscaled }
+import ./samples { bits, full, half, over_n, scaled, spectrum_of_wave, tucked, unscaled }
 
 const doubled = scaled(tucked, 2.0)
 
@@ -125,21 +125,13 @@ test "every pair of layouts agrees with the plain version, at lengths that fill 
   agrees_with_plain<F32>(each(Layout.all()), length, new_length)
 }
 
-type Outcome = gave(List<u64>) | refused(Problem)
-
-fn outcome<T: Float + Ordered>(call: fn() -> List<T> fails Problem) -> Outcome {
-  :gave(bits(call() catch problem { return :refused(problem) }))
-}
-
 // The input is a real signal's spectrum of awkward floats, with up to two of them spoiled.
 fn agrees_with_steps<T: Float + Ordered>(from: Convention, to: Convention, edit rng: random.Rng) {
   (length, new_length) = (rng.between(1, 8), rng.between(1, 8))
   var input = samples.awkward_mirrored<T>(edit rng, from.layout, length)
-  for _ in 0..rng.below(3) {
-    input[rng.below(input.size)] = [T(0.25), T.nan(), samples.smallest<T>()][rng.below(3)]
-  }
-
-  tolerance = [T(0), T(0.5), T.infinity()][rng.below(3)]
+  spoiled_count = rng.below(3)
+  samples.spoil(edit rng, edit input, spoiled_count)
+  tolerance = samples.random_tolerance<T>(edit rng)
   expected = outcome(() => {
     converted = spectrum.convert(input, from.layout, to.layout, length, tolerance)
     resized = spectrum.resize(converted, to.layout, length, new_length, tolerance)
@@ -170,17 +162,6 @@ test "a hand-over gives the separate steps' bits, or their reason for refusing" 
       agrees_with_steps<F64>(from, to, edit rng)
     }
   }
-}
-
-// What a routine makes of a wave whose highest frequency, 3, is a cosine.
-fn spectrum_of_wave(routine: Convention, length: Int) -> List<F64> {
-  signal = List.filled_by(length, i => {
-    angle = tau * F64(i) / F64(length)
-    0.5 + (angle + 1.0).sin() + 2.0 * (3.0 * angle).cos()
-  })
-
-  gain = plain.gain(routine.scale, length)
-  plain.store(plain.transform(signal), routine.layout).map(x => gain * x)
 }
 
 test "a hand-over gives what the other routine would make of the same wave" {

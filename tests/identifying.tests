@@ -1,12 +1,7 @@
 import random
 import spectrum { Bins, Identity, Layout, Match, Sign, identify, test_signal }
 import ./plain
-import ./samples { full }
-
-// What a routine with this layout makes of the test signal.
-fn output_of(layout: Layout, length: Int) -> List<F64> {
-  plain.store(plain.transform(test_signal<F64>(length)), layout)
-}
+import ./samples { full, output_of }
 
 fn layouts_of(identity: Identity) -> List<Layout> {
   match identity {
@@ -43,28 +38,28 @@ test "a layout is only confused with those that store every real signal the same
 
 test "an odd and an even length together leave one layout, from 5 up" {
   (layout, odd, even) = (each(Layout.all()), each(5, 7, 9, 15), each(6, 8, 10, 16))
-  for_odd = layouts_of(identify(output_of(layout, odd), odd))
-  for_even = layouts_of(identify(output_of(layout, even), even))
+  for_odd = layouts_of(identify(output_of<F64>(layout, odd), odd))
+  for_even = layouts_of(identify(output_of<F64>(layout, even), even))
   expect for_even.filter(other => for_odd.has(other)) == [layout]
 }
 
 test "a routine in F32 is identified, with its gain" {
   layout = Layout { bins: :half_tucked, sign: :positive }
   gain = each(2.0, 1.0 / 64.0, 1e-20, 1e20)
-  identity = identify(output_of(layout, 64).map(x => F32(x * gain)), 64)
+  identity = identify(output_of<F32>(layout, 64, gain), 64)
   expect identity is :one(found)
     and found.layout == layout
     and (found.gain / gain - 1.0).abs() < 1e-6
 }
 
 test "one wrong float makes the output unknown" {
-  var output = output_of(full, 12)
+  var output = output_of<F64>(full, 12)
   output[each(0..24)] += each(0.1, F64.nan(), F64.infinity())
   expect identify(output, 12) == :unknown
 }
 
 test "the tolerance is a fraction of the largest float" {
-  var output = output_of(full, 12).map(x => 100.0 * x)
+  var output = output_of<F64>(full, 12, 100.0)
   output[5] += 0.01 * output[0]
   expect identify(output, 12, 0.011) == :one(Match { layout: full, gain: 100.0 })
 
@@ -77,7 +72,7 @@ test "the tolerance is a fraction of the largest float" {
 }
 
 test "an error in DC is allowed as much as any other" {
-  var output = output_of(full, 64)
+  var output = output_of<F64>(full, 64)
   error = 0.0006 * output[0]
   output[0] += error
   output[10] -= error
@@ -102,7 +97,7 @@ test "a routine whose floats are all within the tolerance is never missed" (
   var rng = random.new(seed)
   length = Int(size) + 1
   (tolerance, gain) = (2.0.powi(-rng.between(1, 30)), 1.5.powi(rng.between(-1000, 1000)))
-  exact = output_of(layout, length)
+  exact = output_of<F64>(layout, length)
   error = 0.999 * tolerance * (exact.max() else panic("a spectrum isn't empty"))
   output = exact.map(x => gain * (x + error * F64(rng.between(-1, 1))))
   expect layouts_of(identify(output, length, tolerance)).has(layout)
@@ -110,21 +105,21 @@ test "a routine whose floats are all within the tolerance is never missed" (
 
 test "silence, a negative gain and a wrong size are unknown" {
   expect identify(List.filled(24, 0.0), 12) == :unknown
-  expect identify(output_of(full, 12).map(x => -x), 12) == :unknown
-  expect identify(output_of(full, 12), 1 << 47) == :unknown
+  expect identify(output_of<F64>(full, 12).map(x => -x), 12) == :unknown
+  expect identify(output_of<F64>(full, 12), 1 << 47) == :unknown
   expect identify(List<F64>(), 1) == :unknown
 }
 
 test "a silent or negated output is unknown at the largest tolerance" {
   (layout, length) = (each(Layout.all()), each(1..=20))
   expect identify(List.filled(layout.size(length), 0.0), length, 0.5) == :unknown
-  expect identify(output_of(layout, length).map(x => -x), length, 0.5) == :unknown
+  expect identify(output_of<F64>(layout, length).map(x => -x), length, 0.5) == :unknown
 }
 
 test "a relative tolerance above 0.5 is refused" {
   tolerance = each(0.5.nextafter(1.0), 0.51, 1.0, F64.infinity())
   gain = each(0.0, -1.0, 1.0)
-  expect identify(output_of(full, 12).map(x => gain * x), 12, tolerance) fails :bad_tolerance
+  expect identify(output_of<F64>(full, 12, gain), 12, tolerance) fails :bad_tolerance
 }
 
 fn expect_exact_fits<T: Float + Ordered>() {
@@ -193,5 +188,5 @@ test "the least error in any float of an exact output is too much at a relative 
 
 test "at any length, the package's own rounding is within a relative tolerance of 1e-15" {
   length = each(1..=256)
-  expect layouts_of(identify(output_of(full, length), length, 1e-15)).has(full)
+  expect layouts_of(identify(output_of<F64>(full, length), length, 1e-15)).has(full)
 }

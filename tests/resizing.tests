@@ -1,8 +1,7 @@
-import math { tau }
 import random
 import spectrum { Layout, Sizes, check_mirrored, resize, resize_into }
 import ./plain
-import ./samples { bits, full, half, tucked }
+import ./samples { bits, full, half, over_n, spectrum_of_wave, tucked }
 
 fn sample<T: Float + Ordered>(layout: Layout, length: Int) -> List<T> {
   if layout.is_half() {
@@ -58,18 +57,10 @@ test "zeros, infinities and subnormals resize as in the plain version" {
   awkward_floats_agree_with_plain<F64>(layout, length)
 }
 
-// The samples of a wave whose frequencies go up to `highest`, where it's a cosine.
-fn wave(highest: Int, length: Int) -> List<F64> {
-  List.filled_by(length, i => {
-    angle = tau * F64(i) / F64(length)
-    (0.5 + (angle + 1.0).sin() + 2.0 * (F64(highest) * angle).cos()) / F64(length)
-  })
-}
-
 test "resizing gives the spectrum of the same wave, sampled at another rate" {
   (layout, length, new_length) = (each(Layout.all()), each(6..=9), each(6..=9))
-  input = plain.store(plain.transform(wave(3, length)), layout)
-  expected = plain.store(plain.transform(wave(3, new_length)), layout)
+  input = spectrum_of_wave(over_n(layout), length)
+  expected = spectrum_of_wave(over_n(layout), new_length)
   for slot, value in resize(input, layout, length, new_length, 1e-12) {
     expect (value - expected[slot]).abs() < 1e-12
   }

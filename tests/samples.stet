@@ -1,4 +1,5 @@
 // Spectra and helpers that the tests and the built check share.
+import math { tau }
 import random
 import spectrum { Convention, Layout, Scale }
 import ./plain { Whole }
@@ -81,12 +82,43 @@ pub fn awkward_mirrored<T: Float + Ordered>(
   plain.convert(awkward<T>(edit rng, length), Layout { bins: :half_compact }, layout, length)
 }
 
+// Overwrites `count` random floats with values that can get a spectrum refused.
+pub fn spoil<T: Float + Ordered>(edit rng: random.Rng, edit values: [T], count: Int) {
+  for _ in 0..count {
+    values[rng.below(values.size)] = [T(0.25), T.nan(), smallest<T>()][rng.below(3)]
+  }
+}
+
+// A tolerance that is strict, loose or infinite.
+pub fn random_tolerance<T: Float + Ordered>(edit rng: random.Rng) -> T {
+  [T(0), T(0.5), T.infinity()][rng.below(3)]
+}
+
+// What a routine makes of a wave whose highest frequency, 3, is a cosine.
+pub fn spectrum_of_wave(routine: Convention, length: Int) -> List<F64> {
+  wave = List.filled_by(length, i => {
+    angle = tau * F64(i) / F64(length)
+    0.5 + (angle + 1.0).sin() + 2.0 * (3.0 * angle).cos()
+  })
+
+  spectrum_of<F64>(wave, routine.layout, plain.gain(routine.scale, length))
+}
+
+// What a routine with this layout and gain makes of the test signal.
+pub fn output_of<T: Float + Ordered>(layout: Layout, length: Int, gain: F64 = 1.0) -> List<T> {
+  spectrum_of<T>(spectrum.test_signal<F64>(length), layout, gain)
+}
+
+fn spectrum_of<T: Float + Ordered>(signal: [F64], layout: Layout, gain: F64) -> List<T> {
+  plain.store(plain.transform(signal), layout).map(x => T(gain * x))
+}
+
 // What an unscaled routine with no rounding makes of the test signal. At these lengths its spectrum
 // is all whole numbers, so the nearest ones undo the plain transform's rounding.
 pub fn exact_output<T: Float + Ordered>(layout: Layout, length: Int) -> List<T> {
   require length is 1 | 2 | 4
 
-  plain.store(plain.transform(spectrum.test_signal<F64>(length)), layout).map(x => T(x.round()))
+  output_of<F64>(layout, length).map(x => T(x.round()))
 }
 
 // The relative tolerances that are allowed, from the least to the most, and around F64's rounding.

@@ -24,7 +24,6 @@
 - Conversions carry whatever is in `:half`'s slots for DC's and Nyquist's imaginary parts, unless the
   target has no such slots. Resizing to another length writes zero in Nyquist's.
 - A zero that unfolding or padding adds is +0.
-- Trimming drops the frequencies above the new length's highest, however large they are.
 - A negative or NaN tolerance is refused, even by a call that wouldn't have used it.
 - A single hand-over with several faults reports the one that the separate steps would meet first:
   converting's, then resizing's (which include the buffer's size), and then a bad scale.

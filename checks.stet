@@ -85,6 +85,9 @@ pub inline fn check_frames<T: Float + Ordered>(
       check_fold(frame, from, to, tolerance, pace)
       check_nyquist(frame, from, to, new_length, tolerance)
     } catch reason {
+      // Without this step, the claim on the frame that's refused takes a long search.
+      spec given = model.frame(input, from.layout, from.length, number)
+      prove model.is_reason(reason, given, from.layout, from.length, to, new_length, tolerance)
       fail :refused_frame(RefusedFrame { number, reason })
     }
   }
@@ -98,6 +101,8 @@ pub inline fn check_fold<T: Float + Ordered>(
   tolerance: T,
   pace: any Pace,
 ) fails Problem {
+  proved require input.size == from.size(), tolerance >= 0
+
   if converting.folds(from.layout, to) { check_each_bin(input, from, tolerance, pace) }
 }
 
@@ -108,6 +113,8 @@ pub inline fn check_each_bin<T: Float + Ordered>(
   tolerance: T,
   pace: any Pace,
 ) fails Problem {
+  proved require input.size == places.size(), tolerance >= 0
+
   if mirroring.first_unmirrored_bin(input, places, tolerance, pace) is some(bin) {
     fail :not_mirrored(bin)
   }
@@ -122,6 +129,8 @@ pub inline fn check_nyquist<T: Float + Ordered>(
   new_length: Length,
   tolerance: T,
 ) fails Problem {
+  proved require input.size == places.size(), tolerance >= 0
+
   if not to.is_half() or places.is_odd() or new_length <= places.length { return }
   if not mirroring.is_highest_mirrored(input, places, tolerance) {
     fail :not_mirrored(places.highest())
